@@ -1,0 +1,121 @@
+// Reads the instructor's table of minerals.
+import csv
+import unicode
+
+pub type Name = Text where not it.is_blank(), "can't be blank"
+pub type Proportion = F64 where 0.0 <= it <= 1e9, "must be 0 to a billion"
+
+// How strongly a mineral splits light: the gap between its highest and lowest refractive indexes.
+pub type Birefringence = F64 where 0.0 <= it <= 1.0, "must be 0 to 1"
+
+// The side of a square that has a typical grain's area, in millimeters.
+pub type GrainSize = F64 where 0.05 <= it <= 4.0, "must be 0.05 to 4"
+
+pub table Twins | description: Str {
+  untwinned     | "none"
+  simple        | "two halves"
+  striped       | "striped"
+}
+
+Twins is csv.Csv { untwinned as "none" }
+
+// The outline that a crystal takes where nothing is in its way.
+pub type Shape = blocky | lath | irregular
+
+pub data Mineral {
+  name: Name,
+  proportion: Proportion,
+  order: Int,  // Lower numbers crystallize first, and equal ones together.
+  birefringence: Birefringence,
+  twins: Twins = default_twins,
+  shape: Shape = default_shape,
+  grain_mm: GrainSize = default_grain_mm,
+}
+
+const default_twins: Twins = :untwinned
+const default_shape: Shape = :blocky
+const default_grain_mm: GrainSize = 0.5
+
+// A line of the table, whose last three cells may be empty or missing.
+data Row {
+  name: Name,
+  proportion: Proportion,
+  order: Int,
+  birefringence: Birefringence,
+  twins: Twins?,
+  shape: Shape?,
+  grain_mm: GrainSize?,
+}
+
+Row is csv.Csv
+
+const required_columns: List<Text> = ["name", "proportion", "order", "birefringence"]
+const optional_columns = ["twins", "shape", "grain_mm"]
+
+pub data BadTable { message: Text }
+
+// Returns the minerals in the table's order. At least one has a proportion above 0.
+pub fn parse(text: Str) -> List<Mineral> fails BadTable {
+  minerals = read_rows(text) catch e {
+    fail match e {
+      BadTable(problem) => problem
+      csv.ParseError(problem) => BadTable { message: "{problem}" }
+      csv.RecordError(problem) => BadTable { message: "{problem}" }
+    }
+  }
+
+  if not minerals.any(mineral => mineral.proportion > 0) {
+    fail BadTable { message: "no mineral has a proportion above 0" }
+  }
+
+  minerals
+}
+
+fn read_rows(text: Str) -> List<Mineral> {
+  var reader = csv.named_reader(text, ',')
+  reader.rename_columns(name => name.trim().lower_ascii())
+  check_columns(reader.names)
+
+  var minerals = List<Mineral>(), names = Set<Text>()
+  options = csv.RecordOptions { allow_missing: optional_columns, trim_cells: true }
+  while reader.next() {
+    if reader.row.all(cell => cell.is_blank()) { continue }
+    row = reader.decode<Row>(options)
+    if row.name.chars.any(char => char.is_unsafe_to_print()) {
+      fail BadTable { message: "line {reader.line}: the name has a control character" }
+    }
+
+    if not names.add(unicode.name_key(row.name)) {
+      fail BadTable { message: "line {reader.line}: {row.name} is listed twice" }
+    }
+
+    minerals.push(row.mineral())
+  }
+
+  minerals
+}
+
+// An unknown column is refused, since it may be a misspelling of an optional one.
+fn check_columns(columns: [Text]) {
+  for column in required_columns {
+    if not columns.has(column) { fail BadTable { message: "the {column} column is missing" } }
+  }
+
+  for column in columns {
+    if not required_columns.has(column) and not optional_columns.has(column) {
+      fail BadTable { message: "unknown column \"{column}\"" }
+    }
+  }
+}
+
+fn Row.mineral(self) -> Mineral {
+  Mineral {
+    name: @name,
+    proportion: @proportion,
+    order: @order,
+    birefringence: @birefringence,
+    twins: @twins else default_twins,
+    shape: @shape else default_shape,
+    grain_mm: @grain_mm else default_grain_mm,
+  }
+}

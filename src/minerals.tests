@@ -1,0 +1,55 @@
+const header = "name,proportion,order,birefringence"
+
+fn refusal(text: Str) -> Text {
+  _ = parse(text) catch e { return e.message }
+  "accepted"
+}
+
+test "four columns are enough" {
+  expect parse("{header}\nQuartz,30,2,0.009\n")
+    == [Mineral { name: "Quartz", proportion: 30, order: 2, birefringence: 0.009 }]
+}
+
+test "a spreadsheet's export is read, with its mark, capitals, spaces and blank rows" {
+  text = "\u{feff}Order, Name ,proportion,birefringence,twins,shape,grain_mm\r\n"
+    + "1, Albite ,1,1E-2,striped,lath,0.3\r\n,,,,,,\r\n2,Glass,0.5,0,,,\r\n"
+  expect parse(text) == [
+    Mineral {
+      name: "Albite",
+      proportion: 1,
+      order: 1,
+      birefringence: 0.01,
+      twins: :striped,
+      shape: :lath,
+      grain_mm: 0.3,
+    },
+    Mineral { name: "Glass", proportion: 0.5, order: 2, birefringence: 0 },
+  ]
+}
+
+test "a table that can't make a rock is refused" {
+  expect refusal("") == "the name column is missing"
+  expect refusal("name,proportion,order\n") == "the birefringence column is missing"
+  expect refusal("{header},twin\n") == "unknown column \"twin\""
+  expect refusal("{header}\n") == "no mineral has a proportion above 0"
+  expect refusal("{header}\nA,0,1,0\n") == "no mineral has a proportion above 0"
+  expect refusal("{header}\nMica,1,1,0\nmica,1,2,0\n") == "line 3: mica is listed twice"
+  expect refusal("{header}\n\"A\nB\",1,1,0\n") == "line 2: the name has a control character"
+}
+
+test "a bad cell is named" {
+  expect refusal("{header}\n ,1,1,0") == "name: can't be blank, on line 2"
+  expect refusal("{header}\nA,-1,1,0") == "proportion: must be 0 to a billion, on line 2"
+  expect refusal("{header}\nA,1,first,0") == "order: must be a whole number, on line 2"
+  expect refusal("{header}\nA,1,1,9") == "birefringence: must be 0 to 1, on line 2"
+  expect refusal("{header}\nA,1,1,{each("NaN", "inf")}").starts_with("birefringence: ")
+  expect refusal("{header},grain_mm\nA,1,1,0,0") == "grain_mm: must be 0.05 to 4, on line 2"
+  expect refusal("{header},twins\nA,1,1,0,yes")
+    == "twins: must be one of the allowed values (none, simple, striped), on line 2"
+}
+
+test "a damaged table is read or refused, and never panics" (position: u16, byte: u8) {
+  var text = copy "{header},twins,shape,grain_mm\nAlbite,1,1,0.01,striped,lath,0.3\n".bytes
+  text[Int(position) % text.size] = byte
+  _ = refusal(text.utf8_lossy())
+}
