@@ -1,0 +1,29 @@
+// Square pictures, and their PPM files.
+
+pub data Rgb { red: u8, green: u8, blue: u8 }
+
+pub const black = Rgb { red: 0, green: 0, blue: 0 }
+
+// A picture's width and height, in pixels.
+pub type Side = Int where 1 <= it <= 4000
+
+// The pixels are in rows, from the top left.
+pub data Picture { side: Side, pixels: List<Rgb> } where pixels.size == side * side
+
+pub fn Picture.ppm(self) -> List<u8> {
+  var file = copy "P6\n{@side} {@side}\n255\n".bytes
+  file.reserve(3 * @pixels.size)
+  for pixel in @pixels { file.extend([pixel.red, pixel.green, pixel.blue]) }
+  file
+}
+
+test "a PPM file is a header and three bytes for each pixel" {
+  pixels: List<Rgb> = [
+    Rgb { red: 1, green: 2, blue: 3 },
+    black,
+    black,
+    Rgb { red: 7, green: 8, blue: 9 },
+  ]
+  expect Picture { side: 2, pixels }.ppm()
+    == concat(["P6\n2 2\n255\n", [1, 2, 3, 0, 0, 0, 0, 0, 0, 7, 8, 9]])
+}
