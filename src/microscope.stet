@@ -1,0 +1,87 @@
+// What's seen of a slice, at each angle of the stage.
+import random
+import ./growth
+import ./light { Level, Thickness }
+import ./minerals { Mineral }
+import ./picture { Picture, Rgb }
+import ./slice { Cell, Grain, Slice }
+import ./stage { Angle, PictureSide }
+
+pub type Microscope { pub readonly side: PictureSide, pub readonly slice: Slice }
+
+const surround = Rgb { red: 38, green: 41, blue: 47 }
+
+// Grows a rock, and puts a slice of it on the stage.
+pub fn prepare(
+  edit rng: random.Rng,
+  minerals: [Mineral],
+  side: PictureSide,
+  thickness: Thickness,
+) -> Microscope {
+  rock = growth.grow(edit rng, minerals, stage.grid_side(side), stage.cells_per_mm(side))
+  Microscope { side, slice: slice.cut(edit rng, minerals, rock, thickness) }
+}
+
+// Returns none outside the field of view. A pixel inside it shows just one grain, never a blend.
+pub fn Microscope.cell_at(self, angle: Angle, pixel: Int) -> Cell? {
+  index = try stage.cell_under(@side, angle, pixel % @side, pixel / @side)
+  @slice.cells[index] else panic("the slice is wider than the field of view")
+}
+
+pub fn Microscope.grain_at(self, angle: Angle, pixel: Int) -> u32? { @cell_at(angle, pixel)?.grain }
+
+pub fn Microscope.mineral_at(self, angle: Angle, pixel: Int) -> Size? {
+  @slice.grains[try @grain_at(angle, pixel)].mineral
+}
+
+pub fn Microscope.frame(self, angle: Angle) -> Picture {
+  claim result.side == @side
+  claim every pixel in 0..@side * @side { result.pixels[pixel] == @color_at(angle, pixel) }
+
+  Picture { side: @side, pixels: List.filled_by(@side * @side, pixel => @color_at(angle, pixel)) }
+}
+
+fn Microscope.color_at(self, angle: Angle, pixel: Int) -> Rgb {
+  cell = @cell_at(angle, pixel) else return surround
+  color_of(@slice.grains[cell.grain], cell, angle)
+}
+
+fn color_of(grain: Grain, cell: Cell, angle: Angle) -> Rgb {
+  host = light.brightness(grain.host_direction + angle)
+  twin = light.brightness(grain.twin_direction + angle)
+  mixed: Level = (host * (255 - Int(cell.twin_part)) + twin * cell.twin_part) / 255
+  grain.tint.at(mixed * cell.clarity / 255)
+}
+
+// A quarter turn later, the field of view is the same picture turned by a quarter, pixel for pixel.
+// That includes the turn from the end of the loop to its start.
+pub proof fn repeats_every_quarter_turn(scope: Microscope, angle: Angle, column: Int, row: Int) {
+  require 0 <= column < scope.side, 0 <= row < scope.side
+
+  spec side = scope.side
+  spec later = stage.turned(angle, 90)
+  spec pixel = row * side + column
+  spec moved = column * side + (side - 1 - row)
+  claim if scope.frame(angle) returns before and scope.frame(later) returns after {
+    if stage.is_in_field(side, column, row) { after.pixels[moved] == before.pixels[pixel] }
+  }
+
+  prove pixel % side == column and pixel / side == row
+  prove moved % side == side - 1 - row and moved / side == column
+  prove 0 <= pixel < side * side and 0 <= moved < side * side
+  prove stage.cell_under(side, later, side - 1 - row, column)
+    == stage.cell_under(side, angle, column, row)
+  prove every direction in -1000..1000 {
+    light.brightness(direction + later) == light.brightness(direction + angle)
+  }
+}
+
+// Every pixel of a mineral that doesn't split light is pure black, at every angle.
+pub proof fn stays_black(scope: Microscope, angle: Angle, pixel: Int) {
+  require 0 <= pixel < scope.side * scope.side
+
+  claim if scope.frame(angle) returns frame
+      and scope.mineral_at(angle, pixel) returns some(mineral) {
+    if scope.slice.minerals[mineral].birefringence == 0.0 { frame.pixels[pixel] == picture.black }
+  }
+}

@@ -1,0 +1,86 @@
+// The turntable's geometry: which cell of the slice is under each pixel, at each angle.
+//
+// Positions here are in half pixels from the picture's middle, which is also the size of a cell.
+// Whole quarter turns only swap and negate them, so they lose nothing to rounding.
+import ./crystal
+import ./growth { GridSide }
+
+// How far the stage has turned clockwise, in degrees.
+pub type Angle = Int where 0 <= it < 360
+
+pub type PictureSide = Int where 200 <= it <= 2160
+
+pub fn turned(angle: Angle, degrees: u16) -> Angle { (angle + degrees) % 360 }
+
+// The round field of view is this many millimeters of rock across, at any picture size.
+pub const field_mm = 4
+
+// In pixels. It leaves room around the field for the dial.
+pub fn field_width(side: PictureSide) -> Int { side * 9 / 10 }
+
+// The slice is two cells wider all round than the field, so that rounding never looks past it.
+pub fn grid_side(side: PictureSide) -> GridSide { 2 * field_width(side) + 4 }
+
+pub fn cells_per_mm(side: PictureSide) -> F64 { F64(2 * field_width(side)) / F64(field_mm) }
+
+// Returns the position of a column's or a row's middle.
+pub fn centered(side: PictureSide, line: Int) -> Int { 2 * line + 1 - side }
+
+pub fn is_in_field(side: PictureSide, column: Int, row: Int) -> Bool {
+  (x, y) = (centered(side, column), centered(side, row))
+  x * x + y * y <= field_width(side) * field_width(side)
+}
+
+// Returns the index of the cell that a pixel shows, or none if the pixel is outside the field.
+pub fn cell_under(side: PictureSide, angle: Angle, column: Int, row: Int) -> Int? {
+  if not is_in_field(side, column, row) { return none }
+  (x, y) = (centered(side, column), centered(side, row))
+  (back_x, back_y) = match angle / 90 {
+    0 => (x, y)
+    1 => (y, -x)
+    2 => (-x, -y)
+    else => (-y, x)
+  }
+
+  cell_turned_back(grid_side(side), angle % 90, back_x, back_y)
+}
+
+fn cell_turned_back(grid: GridSide, degrees: Int, x: Int, y: Int) -> Int {
+  (sine, cosine) = (sines[degrees], sines[90 - degrees])
+  column = ((cosine * x + sine * y) >> fraction_bits) + grid / 2
+  row = ((cosine * y - sine * x) >> fraction_bits) + grid / 2
+  row * grid + column
+}
+
+const fraction_bits = 24
+
+const sines: List<Int> = List.filled_by(
+  91,
+  degrees => (crystal.unit_vector(degrees).y * F64(1 << fraction_bits)).round().to_int()
+    else panic("a sine is finite"),
+)
+
+test "the stage turns clockwise" {
+  // The pixel that's 50 to the right of the middle goes down, then left and then up.
+  start = cell_under(201, 0, 150, 100)
+  expect start == 182 * 364 + 282
+  expect cell_under(201, 90, 100, 150) == start
+  expect cell_under(201, 180, 50, 100) == start
+  expect cell_under(201, 270, 100, 50) == start
+}
+
+test "a pixel shows the cell that plain trigonometry puts there" (
+  side: PictureSide,
+  angle: Angle,
+  across: u16,
+  down: u16,
+) {
+  (column, row) = (Int(across) * 37 % side, Int(down) * 41 % side)
+  cell = cell_under(side, angle, column, row) else return
+  (x, y) = (F64(centered(side, column)), F64(centered(side, row)))
+  heading = y.atan2(x) - F64(angle).to_radians()
+  middle = F64(grid_side(side)) / 2.0
+  center = growth.cell_center(grid_side(side), cell)
+  expect center.x.is_near(middle + x.hypot(y) * heading.cos(), 0.501)
+  expect center.y.is_near(middle + x.hypot(y) * heading.sin(), 0.501)
+}
