@@ -1,15 +1,39 @@
-// rockslice MINERALS
+// rockslice MINERALS --out FOLDER
 //
-// Reads a table of minerals, and lists them.
+// Reads a table of minerals, grows a rock from it, and saves a lesson about a slice of that rock.
 import cli
 import io
+import random
 import system
-import ./minerals
+import ./lesson
+import ./light { Thickness }
+import ./microscope
+import ./minerals { Mineral }
+import ./stage { PictureSide, Step }
 
-// Shows a rock slice turning between crossed polarizing filters.
-data Options { table_file: cli.File }
+// Shows a rock slice turning between crossed polarizing filters. MINERALS is a CSV file with the
+// columns name, proportion, order and birefringence, and optionally twins, shape and grain_mm.
+data Options {
+  table_file: cli.File,
+  out: cli.File,              // a new or empty folder for the lesson
+  seed: Int = 1,              // another number grows another rock
+  thickness: Thickness = 30,  // the slice's thickness in micrometers
+  size: PictureSide = 600,    // each picture's width and height in pixels
+  step: Step = 5,             // the degrees that the stage turns in each frame
+}
 
-Options is cli.Cli { table_file as "MINERALS" }
+Options is cli.Cli { table_file as "MINERALS", out as "-o --out FOLDER" }
+
+fn make_lesson(options: Options, rock: [Mineral]) {
+  folder = options.out.path()
+  lesson.reserve_folder(folder)
+
+  var rng = random.new(options.seed)
+  scope = microscope.prepare(edit rng, rock, options.size, options.thickness)
+  loop_frames = lesson.save_loop(folder, scope, options.step)
+  Console.print("Grew {scope.slice.grains.size.with_noun("grain", "grains")}.")
+  Console.print("The loop has {loop_frames} frames.")
+}
 
 // Prints the message on standard error, with any control characters escaped, and returns the code.
 fn report(exit_code: u8, message: Str) -> u8 {
@@ -23,6 +47,12 @@ fn main() -> u8 {
     return report(2, "{options.table_file.text()}: {e.message}")
   }
 
-  for mineral in rock { Console.print(mineral.name) }
+  make_lesson(options, rock) catch e {
+    return match e {
+      lesson.FolderInUse(_) => report(2, "{options.out.text()} isn't empty, so choose a new folder")
+      io.Error(reason) => report(3, "the lesson is incomplete: {reason}")
+    }
+  }
+
   0
 }

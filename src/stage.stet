@@ -10,6 +10,10 @@ pub type Angle = Int where 0 <= it < 360
 
 pub type PictureSide = Int where 200 <= it <= 2160
 
+// The degrees from one frame to the next. It divides 90, so that each quarter has the same frames.
+pub type Step = Int
+  where 1 <= it <= 30 and 90 % it == 0, "has to be 1, 2, 3, 5, 6, 9, 10, 15, 18 or 30"
+
 pub fn turned(angle: Angle, degrees: u16) -> Angle { (angle + degrees) % 360 }
 
 // The round field of view is this many millimeters of rock across, at any picture size.

@@ -1,0 +1,34 @@
+// Saves a lesson's files.
+import file_details
+import io
+import ./microscope { Microscope }
+import ./picture { Picture }
+import ./stage { Step }
+
+pub data FolderInUse {}
+
+// Makes the folder if it's missing. It has to be empty, so that nothing is overwritten, and no
+// frame of an earlier lesson ends up in this one.
+pub fn reserve_folder(folder: Path) {
+  io.make_folders(folder)
+  if not io.list_names(folder).is_empty() { fail FolderInUse {} }
+
+  // If two runs get this far, only one can make this.
+  file_details.make_folder("{folder}/loop", 0o777) catch io.Error { reason: :exists, .. } {
+    fail FolderInUse {}
+  }
+}
+
+// Saves one whole turn, and returns the number of frames.
+pub fn save_loop(folder: Path, scope: Microscope, step: Step) -> Int {
+  for number in 0..360 / step {
+    save_frame("{folder}/loop", number, scope.frame(number * step))
+  }
+
+  360 / step
+}
+
+// Frames aren't synced, since there are hundreds, and they can be made again.
+fn save_frame(folder: Path, number: Int, frame: Picture) {
+  io.save("{folder}/{number.zero_pad(5)}.ppm", frame.ppm(), durable: false)
+}
