@@ -1,5 +1,6 @@
 // What's seen of a slice, at each angle of the stage.
 import random
+import ./dial
 import ./growth
 import ./light { Level, Thickness }
 import ./minerals { Mineral }
@@ -8,8 +9,6 @@ import ./slice { Cell, Grain, Slice }
 import ./stage { Angle, PictureSide }
 
 pub type Microscope { pub readonly side: PictureSide, pub readonly slice: Slice }
-
-const surround = Rgb { red: 38, green: 41, blue: 47 }
 
 // Grows a rock, and puts a slice of it on the stage.
 pub fn prepare(
@@ -34,15 +33,19 @@ pub fn Microscope.mineral_at(self, angle: Angle, pixel: Int) -> Size? {
   @slice.grains[try @grain_at(angle, pixel)].mineral
 }
 
-pub fn Microscope.frame(self, angle: Angle) -> Picture {
+pub fn Microscope.frame(self, angle: Angle, caption: Str = "") -> Picture {
   claim result.side == @side
-  claim every pixel in 0..@side * @side { result.pixels[pixel] == @color_at(angle, pixel) }
+  claim every pixel in 0..@side * @side {
+    if @color_at(angle, pixel) is some(color) { result.pixels[pixel] == color }
+  }
 
-  Picture { side: @side, pixels: List.filled_by(@side * @side, pixel => @color_at(angle, pixel)) }
+  around = dial.draw(@side, angle, caption)
+  pixels = List.filled_by(@side * @side, pixel => @color_at(angle, pixel) else around.pixels[pixel])
+  Picture { side: @side, pixels }
 }
 
-fn Microscope.color_at(self, angle: Angle, pixel: Int) -> Rgb {
-  cell = @cell_at(angle, pixel) else return surround
+fn Microscope.color_at(self, angle: Angle, pixel: Int) -> Rgb? {
+  cell = try @cell_at(angle, pixel)
   color_of(@slice.grains[cell.grain], cell, angle)
 }
 
@@ -77,10 +80,10 @@ pub proof fn repeats_every_quarter_turn(scope: Microscope, angle: Angle, column:
 }
 
 // Every pixel of a mineral that doesn't split light is pure black, at every angle.
-pub proof fn stays_black(scope: Microscope, angle: Angle, pixel: Int) {
+pub proof fn stays_black(scope: Microscope, angle: Angle, caption: Str, pixel: Int) {
   require 0 <= pixel < scope.side * scope.side
 
-  claim if scope.frame(angle) returns frame
+  claim if scope.frame(angle, caption) returns frame
       and scope.mineral_at(angle, pixel) returns some(mineral) {
     if scope.slice.minerals[mineral].birefringence == 0.0 { frame.pixels[pixel] == picture.black }
   }

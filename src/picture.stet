@@ -4,11 +4,33 @@ pub data Rgb { red: u8, green: u8, blue: u8 }
 
 pub const black = Rgb { red: 0, green: 0, blue: 0 }
 
+// Returns the color that's this part of the way to the other. A part beyond 0 or 1 counts as 0
+// or 1.
+pub fn Rgb.mixed(self, other: Rgb, part: F64) -> Rgb {
+  Rgb {
+    red: mix(@red, other.red, part),
+    green: mix(@green, other.green, part),
+    blue: mix(@blue, other.blue, part),
+  }
+}
+
+fn mix(from: u8, to: u8, part: F64) -> u8 {
+  u8((F64(from) + (F64(to) - F64(from)) * part.clamp(0.0, 1.0)).round().to_int_clamped(0, 255))
+}
+
 // A picture's width and height, in pixels.
 pub type Side = Int where 1 <= it <= 4000
 
 // The pixels are in rows, from the top left.
 pub data Picture { side: Side, pixels: List<Rgb> } where pixels.size == side * side
+
+pub fn Picture.fill(edit self, left: Int, top: Int, width: Int, height: Int, color: Rgb) {
+  require 0 <= left and left + width <= @side
+
+  for row in top..top + height {
+    for column in left..left + width { @pixels[row * @side + column] = color }
+  }
+}
 
 pub fn Picture.ppm(self) -> List<u8> {
   var file = copy "P6\n{@side} {@side}\n255\n".bytes
