@@ -1,6 +1,8 @@
 // Saves a lesson's files.
 import file_details
 import io
+import ./census
+import ./key
 import ./microscope { Microscope }
 import ./picture { Picture }
 import ./stage { Step }
@@ -26,6 +28,11 @@ pub fn save_loop(folder: Path, scope: Microscope, step: Step) -> Int {
   }
 
   360 / step
+}
+
+// Call this last, so that a lesson that has its key is complete.
+pub fn save_key(folder: Path, scope: Microscope) {
+  io.save("{folder}/key.txt", key.text(scope, census.of(scope)))
 }
 
 // Frames aren't synced, since there are hundreds, and they can be made again.

@@ -31,6 +31,7 @@ fn make_lesson(options: Options, rock: [Mineral]) {
   var rng = random.new(options.seed)
   scope = microscope.prepare(edit rng, rock, options.size, options.thickness)
   loop_frames = lesson.save_loop(folder, scope, options.step)
+  lesson.save_key(folder, scope)
   Console.print("Grew {scope.slice.grains.size.with_noun("grain", "grains")}.")
   Console.print("The loop has {loop_frames} frames.")
 }
