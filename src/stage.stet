@@ -2,7 +2,8 @@
 //
 // Positions here are in half pixels from the picture's middle, which is also the size of a cell.
 // Whole quarter turns only swap and negate them, so they lose nothing to rounding.
-import ./crystal
+import vectors { vec2 }
+import ./crystal { Point }
 import ./growth { GridSide }
 
 // How far the stage has turned clockwise, in degrees.
@@ -49,6 +50,19 @@ pub fn cell_under(side: PictureSide, angle: Angle, column: Int, row: Int) -> Int
   cell_turned_back(grid_side(side), angle % 90, back_x, back_y)
 }
 
+// Returns the column and row at which a point of the slice is seen.
+pub fn pixel_over(side: PictureSide, angle: Angle, point: Point) -> (Int, Int) {
+  middle = F64(grid_side(side)) / 2.0
+  offset = point - vec2(middle, middle)
+  seen =
+    crystal.unit_vector(angle).scale(offset.x) + crystal.unit_vector(angle + 90).scale(offset.y)
+  (line_at(side, seen.x), line_at(side, seen.y))
+}
+
+fn line_at(side: PictureSide, position: F64) -> Int {
+  ((position + F64(side)) / 2.0).floor().to_int() else panic("a point of the slice is finite")
+}
+
 fn cell_turned_back(grid: GridSide, degrees: Int, x: Int, y: Int) -> Int {
   (sine, cosine) = (sines[degrees], sines[90 - degrees])
   column = ((cosine * x + sine * y) >> fraction_bits) + grid / 2
@@ -87,4 +101,5 @@ test "a pixel shows the cell that plain trigonometry puts there" (
   center = growth.cell_center(grid_side(side), cell)
   expect center.x.is_near(middle + x.hypot(y) * heading.cos(), 0.501)
   expect center.y.is_near(middle + x.hypot(y) * heading.sin(), 0.501)
+  expect pixel_over(side, angle, center) == (column, row)
 }

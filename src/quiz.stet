@@ -1,0 +1,126 @@
+// Chooses the grains that the quiz asks about, and where the stage pauses for each.
+import random
+import ./light
+import ./microscope { Microscope }
+import ./stage { Angle, PictureSide, Step }
+
+pub type QuestionCount = Int where 1 <= it <= 99
+
+pub data Question {
+  grain: u32,
+  pause: Angle,
+
+  // In the paused picture, the middle of a circle that lies wholly in the grain.
+  column: Int,
+  row: Int,
+}
+
+// A grain is large enough to see clearly if it has room for a circle of this radius, in pixels. A
+// limit on area alone would let in long slivers.
+pub fn clear_radius(side: PictureSide) -> Int {
+  claim 2 * result >= 12 and 2 * result * 30 >= side
+
+  max(side.ceil_div(60), 6)
+}
+
+// Every pixel of the question's circle is in the picture, and shows its grain during the pause.
+pub spec fn is_large_enough(scope: Microscope, question: Question) -> Bool {
+  radius = clear_radius(scope.side)
+  radius <= question.column < scope.side - radius
+    and radius <= question.row < scope.side - radius
+    and every down in -radius..=radius {
+      every right in -radius..=radius {
+        if right * right + down * down <= radius * radius {
+          scope.grain_at(
+            question.pause,
+            (question.row + down) * scope.side + question.column + right,
+          ) == question.grain
+        }
+      }
+    }
+}
+
+// Returns `wanted` questions, or fewer if the slice runs out of suitable grains. They come in
+// rounds that have one grain of each mineral, so that a rare mineral gets its turn.
+pub fn choose(
+  edit rng: random.Rng,
+  scope: Microscope,
+  step: Step,
+  wanted: QuestionCount,
+) -> List<Question> {
+  claim result.size <= wanted
+  claim every question in result { is_large_enough(scope, question) }
+
+  var untried = candidates_by_mineral(edit rng, scope), questions = List<Question>()
+  while questions.size < wanted and not untried.is_empty() {
+    invariant questions.size <= wanted
+    invariant every question in questions { is_large_enough(scope, question) }
+
+    rng.shuffle(edit untried)
+    for edit grains in untried {
+      invariant questions.size <= wanted
+      invariant every question in questions { is_large_enough(scope, question) }
+
+      if questions.size == wanted { break }
+      from = questions.last()?.pause else 0
+      if next_question(scope, edit grains, from, step) is some(question) {
+        questions.push(question)
+      }
+    }
+
+    untried.retain(grains => not grains.is_empty())
+  }
+
+  questions
+}
+
+fn candidates_by_mineral(edit rng: random.Rng, scope: Microscope) -> List<List<u32>> {
+  var candidates = List.filled(scope.slice.minerals.size, List<u32>())
+  for index, grain in scope.slice.grains {
+    // A grain that's cut nearly across its optic axis is dull, and looks like another mineral.
+    is_typical = grain.cut >= 0.6 or scope.slice.minerals[grain.mineral].birefringence == 0.0
+    if is_typical { candidates[grain.mineral].push(u32(index)) }
+  }
+
+  for edit grains in candidates { rng.shuffle(edit grains) }
+  candidates
+}
+
+// Takes grains from the list until it finds one that's large enough.
+fn next_question(scope: Microscope, edit grains: List<u32>, from: Angle, step: Step) -> Question? {
+  claim if result is some(question) { is_large_enough(scope, question) }
+
+  while grains.pop() is some(index) {
+    grain = scope.slice.grains[index]
+    pause = pause_after(from, grain.host_direction, step)
+    (column, row) = stage.pixel_over(scope.side, pause, grain.core)
+    question = Question { grain: index, pause, column, row }
+    if has_room(scope, question) { return question }
+  }
+
+  none
+}
+
+// The stage makes a quarter turn, so that the student sees all that the grain does, and then goes
+// on to the frame where it's brightest.
+fn pause_after(from: Angle, direction: Int, step: Step) -> Angle {
+  angles = List.filled_by(90 / step, frames => stage.turned(from, u16(90 + frames * step)))
+  angles.max_by(angle => light.brightness(direction + angle)) else panic("a step is less than 90°")
+}
+
+fn has_room(scope: Microscope, question: Question) -> Bool {
+  claim result == is_large_enough(scope, question)
+
+  radius = clear_radius(scope.side)
+  if not (radius <= question.column < scope.side - radius) { return false }
+  if not (radius <= question.row < scope.side - radius) { return false }
+  for down in -radius..radius + 1 {
+    for right in -radius..radius + 1 {
+      if right * right + down * down > radius * radius { continue }
+      pixel = (question.row + down) * scope.side + question.column + right
+      if scope.grain_at(question.pause, pixel) != question.grain { return false }
+    }
+  }
+
+  true
+}

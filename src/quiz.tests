@@ -1,0 +1,57 @@
+import ./minerals { Mineral }
+import ./samples { albite, garnet, olivine, scope_of }
+
+fn chosen(scope: Microscope, wanted: QuestionCount, step: Step = 5) -> List<Question> {
+  var rng = random.new(1)
+  choose(edit rng, scope, step, wanted)
+}
+
+fn mineral_of(scope: Microscope, question: Question) -> Int {
+  scope.slice.grains[question.grain].mineral
+}
+
+test "each mineral is asked about before any is repeated, however rare it is" {
+  scope = scope_of([Mineral { ..garnet, proportion: 5 }, olivine, albite], each(1..=4))
+  questions = chosen(scope, 5)
+  expect questions.size == 5
+  expect questions[..3].map(question => mineral_of(scope, question)).sorted() == [0, 1, 2]
+}
+
+test "asking for too many gives each suitable grain once, and no small or dull one" {
+  scope = scope_of([garnet, olivine, albite], each(1..=4))
+  questions = chosen(scope, 99)
+  expect 15 <= questions.size < scope.slice.grains.size
+  expect Set.of(questions.map(question => question.grain)).size == questions.size
+  for question in questions {
+    shown = List.filled_by(200 * 200, pixel => scope.grain_at(question.pause, pixel))
+    expect shown.count(grain => grain == question.grain) >= 113  // A circle that's 12 wide.
+
+    grain = scope.slice.grains[question.grain]
+    expect grain.retardation >= [0, 630, 162][grain.mineral]
+  }
+}
+
+test "a rock of specks has no questions" {
+  expect chosen(scope_of([Mineral { ..olivine, grain_mm: 0.05 }]), 5).is_empty()
+}
+
+test "a long, thin grain isn't asked about, though its area would do" {
+  needles = Mineral { ..garnet, proportion: 1, shape: :lath, grain_mm: 0.3 }
+  scope = scope_of([needles, Mineral { ..olivine, proportion: 49, grain_mm: 4 }])
+  shown = List.filled_by(200 * 200, pixel => scope.grain_at(0, pixel))
+  expect scope.slice.grains[0].mineral == 0 and shown.count(grain => grain == 0) > 113
+  expect chosen(scope, 99)
+      .map(question => mineral_of(scope, question))
+      .count(mineral => mineral == 0)
+    == 0
+}
+
+test "the stage turns at least a quarter, and never pauses where the grain is dark" {
+  step: Step = each(1, 2, 3, 5, 6, 9, 10, 15, 18, 30)
+  from: Angle = each(0, 90 - step, 360 - step)
+  for direction in -33..213 {
+    pause = pause_after(from, direction, step)
+    expect pause % step == 0 and 90 <= (pause - from).floor_mod(360) < 180
+    expect light.brightness(direction + pause) >= light.full * 3 / 4
+  }
+}
