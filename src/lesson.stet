@@ -4,7 +4,8 @@ import io
 import ./census
 import ./key
 import ./microscope { Microscope }
-import ./picture { Picture }
+import ./quiz { Question }
+import ./reel { Shot }
 import ./stage { Step }
 
 pub data FolderInUse {}
@@ -24,10 +25,25 @@ pub fn reserve_folder(folder: Path) {
 // Saves one whole turn, and returns the number of frames.
 pub fn save_loop(folder: Path, scope: Microscope, step: Step) -> Int {
   for number in 0..360 / step {
-    save_frame("{folder}/loop", number, scope.frame(number * step))
+    save_frame("{folder}/loop", number, scope.frame(number * step).ppm())
   }
 
   360 / step
+}
+
+// Saves the quiz's frames, and returns how many there are.
+pub fn save_quiz(folder: Path, scope: Microscope, questions: [Question], shots: [Shot]) -> Int {
+  io.make_folders("{folder}/quiz")
+  var saved = 0
+  for shot in shots {
+    ppm = reel.draw(scope, questions, shot).ppm()
+    for _ in 0..shot.frame_count {
+      save_frame("{folder}/quiz", saved, ppm)
+      saved += 1
+    }
+  }
+
+  saved
 }
 
 // Call this last, so that a lesson that has its key is complete.
@@ -36,6 +52,6 @@ pub fn save_key(folder: Path, scope: Microscope) {
 }
 
 // Frames aren't synced, since there are hundreds, and they can be made again.
-fn save_frame(folder: Path, number: Int, frame: Picture) {
-  io.save("{folder}/{number.zero_pad(5)}.ppm", frame.ppm(), durable: false)
+fn save_frame(folder: Path, number: Int, ppm: [u8]) {
+  io.save("{folder}/{number.zero_pad(5)}.ppm", ppm, durable: false)
 }

@@ -9,17 +9,21 @@ import ./lesson
 import ./light { Thickness }
 import ./microscope
 import ./minerals { Mineral }
+import ./quiz { QuestionCount }
+import ./reel { PauseFrames }
 import ./stage { PictureSide, Step }
 
 // Shows a rock slice turning between crossed polarizing filters. MINERALS is a CSV file with the
 // columns name, proportion, order and birefringence, and optionally twins, shape and grain_mm.
 data Options {
   table_file: cli.File,
-  out: cli.File,              // a new or empty folder for the lesson
-  seed: Int = 1,              // another number grows another rock
-  thickness: Thickness = 30,  // the slice's thickness in micrometers
-  size: PictureSide = 600,    // each picture's width and height in pixels
-  step: Step = 5,             // the degrees that the stage turns in each frame
+  out: cli.File,                 // a new or empty folder for the lesson
+  seed: Int = 1,                 // another number grows another rock
+  thickness: Thickness = 30,     // the slice's thickness in micrometers
+  size: PictureSide = 600,       // each picture's width and height in pixels
+  step: Step = 5,                // the degrees that the stage turns in each frame
+  questions: QuestionCount = 5,  // how many grains the quiz asks about
+  pause: PauseFrames = 24,       // how many frames each pause lasts
 }
 
 Options is cli.Cli { table_file as "MINERALS", out as "-o --out FOLDER" }
@@ -30,10 +34,23 @@ fn make_lesson(options: Options, rock: [Mineral]) {
 
   var rng = random.new(options.seed)
   scope = microscope.prepare(edit rng, rock, options.size, options.thickness)
+  questions = quiz.choose(edit rng, scope, options.step, options.questions)
+  shots = reel.shots(questions, options.step, options.pause)
+
   loop_frames = lesson.save_loop(folder, scope, options.step)
+  quiz_frames = lesson.save_quiz(folder, scope, questions, shots)
   lesson.save_key(folder, scope)
+
   Console.print("Grew {scope.slice.grains.size.with_noun("grain", "grains")}.")
   Console.print("The loop has {loop_frames} frames.")
+  Console.print(
+    "The quiz has {questions.size.with_noun("question", "questions")} in {quiz_frames} frames."
+  )
+  if questions.size < options.questions {
+    io.print_error(
+      "rockslice: too few grains are clear enough for {options.questions.with_noun("question", "questions")}. Try another --seed or grain_mm."
+    )
+  }
 }
 
 // Prints the message on standard error, with any control characters escaped, and returns the code.

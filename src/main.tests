@@ -17,7 +17,7 @@ fn with_tool(scene: fn()) {
 }
 
 // A lesson that's as small as can be.
-const small = "rock.csv --size 200 --step 30"
+const small = "rock.csv --size 200 --step 30 --questions 2 --pause 3"
 
 test "the loop is one whole turn" with scenarios {
   with_tool(() => {
@@ -29,6 +29,33 @@ test "the loop is one whole turn" with scenarios {
     }
 
     expect read_file_bytes("out/loop/00012.ppm") is none
+  })
+}
+
+test "the quiz pauses by repeating a frame" with scenarios {
+  with_tool(() => {
+    result = run_command("{small} -o out")
+    var frames = List<List<u8>>()
+    while read_file_bytes("out/quiz/{frames.size.zero_pad(5)}.ppm") is some(frame) {
+      frames.push(frame)
+    }
+
+    expect result.stdout.ends_with("The quiz has 2 questions in {frames.size} frames.\n")
+      and result.stderr == ""
+    expect frames.chunks_by(frame => frame).map(run => run.size).filter(size => size > 1) == [3, 3]
+  })
+}
+
+test "a rock of specks gets its loop, an empty quiz and a warning" with scenarios {
+  with_tool(() => {
+    scenarios.write_file(
+      "rock.csv",
+      "name,proportion,order,birefringence,grain_mm\nA,1,1,0.01,0.05",
+    )
+    result = run_command("{small} -o out")
+    expect result.exit_code == 0 and result.stdout.contains("0 questions in 0 frames")
+    expect result.stderr.contains("too few grains are clear enough for 2 questions")
+    expect read_file_bytes("out/loop/00011.ppm") is not none
   })
 }
 

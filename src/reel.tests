@@ -1,0 +1,56 @@
+import random
+import ./minerals { Mineral }
+import ./samples { albite, garnet, olivine, scope_of }
+
+fn questions_of(scope: Microscope, step: Step) -> List<Question> {
+  var rng = random.new(1)
+  quiz.choose(edit rng, scope, step, 6)
+}
+
+test "the stage turns smoothly, and pauses once for each question" {
+  step: Step = each(1, 5, 18, 30)
+  questions = questions_of(scope_of([garnet, olivine, albite]), step)
+  reel = shots(questions, step, 7)
+  for number, shot in reel {
+    expect shot.angle == number * step % 360
+    expect shot.frame_count == if shot.is_pause { 7 } else { 1 }
+  }
+
+  turns = reel.chunks_by(shot => shot.question)
+  expect turns.size == 6
+  for number, turn in turns {
+    expect turn.size >= 90 / step and turn.count(shot => shot.is_pause) == 1
+    expect turn.last()
+      == Shot { question: number, angle: questions[number].pause, is_pause: true, frame_count: 7 }
+  }
+}
+
+test "the outline goes all the way around the grain, and a pause dims only the rest" {
+  scope = scope_of([garnet, olivine, albite])
+  questions = questions_of(scope, 30)
+  for shot in shots(questions, 30, 1) {
+    marked = draw(scope, questions, shot)
+    plain = scope.frame(shot.angle, "Grain {shot.question + 1}")
+    grain = questions[shot.question].grain
+    is_in_grain = List.filled_by(200 * 200, pixel => scope.grain_at(shot.angle, pixel) == grain)
+    var dimmed = 0
+    for pixel in 200..199 * 200 {
+      if is_in_grain[pixel] {
+        expect marked.pixels[pixel] == plain.pixels[pixel]
+      } else if [-1, 1, -200, 200].any(offset => is_in_grain[pixel + offset]) {
+        expect marked.pixels[pixel] == dial.highlight
+      } else if marked.pixels[pixel].green < plain.pixels[pixel].green {
+        dimmed += 1
+      }
+    }
+
+    expect (dimmed > 10_000) == shot.is_pause
+  }
+}
+
+test "a grain that fills the view is outlined on the dial" {
+  scope = scope_of([Mineral { ..garnet, grain_mm: 4 }])
+  questions = questions_of(scope, 30)
+  expect scope.slice.grains.size == 1 and questions.size == 1
+  expect draw(scope, questions, shots(questions, 30, 1)[0]).pixels[100 * 200 + 9] == dial.highlight
+}
