@@ -1,12 +1,17 @@
-// The answer key.
+// The answer key, and the sheet that the students get.
 import unicode
 import ./census { Census }
+import ./light
 import ./microscope { Microscope }
+import ./minerals { Mineral }
+import ./quiz { Question }
+import ./slice { Grain }
 
-pub fn text(scope: Microscope, census: Census) -> Text {
+pub fn text(scope: Microscope, questions: [Question], census: Census) -> Text {
   """
     ANSWER KEY
 
+    {answer_table(scope, questions)}
     Mineral shares, from counting the {census.total.with_commas()} pixels in the field of view at 0°:
 
     {share_table(scope, census)}
@@ -14,6 +19,41 @@ pub fn text(scope: Microscope, census: Census) -> Text {
 }
 
 pub fn percent(tenths: Int) -> Text { "{tenths / 10}.{tenths % 10}%" }
+
+pub fn answer(scope: Microscope, question: Question) -> Text {
+  scope.slice.minerals[scope.slice.grains[question.grain].mineral].name
+}
+
+fn answer_table(scope: Microscope, questions: [Question]) -> Text {
+  if questions.is_empty() { return "No grain was clear enough to ask about.\n" }
+  var rows: List<List<Text>> = [
+    ["Grain", "Mineral", "Pauses at", "Retardation", "Dark at (and every 90° after)"],
+  ]
+  for index, question in questions {
+    grain = scope.slice.grains[question.grain]
+    rows.push([
+      "{index + 1}",
+      answer(scope, question),
+      "{question.pause}°",
+      describe_retardation(grain.retardation),
+      dark_angles(grain),
+    ])
+  }
+
+  unicode.format_table(rows, [:right, :left, :right])
+}
+
+fn describe_retardation(retardation: light.Nanometers) -> Text {
+  if retardation == 0 { return "none" }
+  "{retardation.with_commas()} nm, order {light.color_order(retardation)}"
+}
+
+fn dark_angles(grain: Grain) -> Text {
+  if grain.retardation == 0 { return "every angle" }
+  host = (-grain.host_direction).floor_mod(90)
+  twin = (-grain.twin_direction).floor_mod(90)
+  if host == twin { "{host}°" } else { "{host}°, and its twin at {twin}°" }
+}
 
 fn share_table(scope: Microscope, census: Census) -> Text {
   var whole = 0.0
@@ -31,4 +71,43 @@ fn share_table(scope: Microscope, census: Census) -> Text {
   }
 
   unicode.format_table(rows, [:left, :right, :right, :right])
+}
+
+// The sheet says nothing about the grains or the proportions, which would give answers away.
+pub fn student_sheet(
+  minerals: [Mineral],
+  thickness: light.Thickness,
+  question_count: Size,
+) -> Text {
+  var rows: List<List<Text>> = [
+    ["Mineral", "Birefringence", "Highest retardation", "Twins", "Share of the view"],
+  ]
+  for mineral in minerals.sorted_by(mineral => unicode.name_key(mineral.name)) {
+    highest = light.retardation(mineral.birefringence, thickness, 1.0)
+    rows.push([
+      mineral.name,
+      mineral.birefringence.without_exponent(),
+      describe_retardation(highest),
+      mineral.twins.description,
+      "______ %",
+    ])
+  }
+
+  var sheet = """
+    QUIZ
+
+    This slice is {thickness} µm thick, and lies between crossed filters. It may have the minerals below.
+    Watch the loop, and estimate the share of the view that each one covers.
+
+    {unicode.format_table(rows, [])}
+    """
+  if question_count > 0 {
+    sheet += "\nWatch each outlined grain turn, and name its mineral when the stage pauses.\n"
+  }
+
+  for number in 1..=question_count {
+    sheet += "\nGrain {number}: ______________________________\n"
+  }
+
+  sheet
 }

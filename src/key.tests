@@ -1,3 +1,6 @@
+import random
+import ./picture
+import ./reel
 import ./minerals { Mineral }
 import ./samples { albite, garnet, olivine, scope_of }
 
@@ -5,7 +8,7 @@ test "the key gives the counted shares, beside the table's" {
   scope = scope_of([garnet, olivine, albite, Mineral { ..garnet, name: "Absent", proportion: 0 }])
   counted = census.of(scope)
   expect counted.counts == [5145, 7685, 12_618, 0]
-  expect text(scope, counted).ends_with("""
+  expect text(scope, [], counted).ends_with("""
     Mineral shares, from counting the 25,448 pixels in the field of view at 0°:
 
     Mineral  Pixels  Share  In your table
@@ -15,4 +18,63 @@ test "the key gives the counted shares, beside the table's" {
     Absent        0   0.0%           0.0%
 
     """)
+}
+
+test "the key names the mineral of the grain that each pause leaves undimmed" {
+  scope = scope_of([garnet, olivine, albite], each(1..=3))
+  var rng = random.new(1)
+  questions = quiz.choose(edit rng, scope, 5, 6)
+  lines = text(scope, questions, census.of(scope)).lines()
+  for shot in reel.shots(questions, 5, 1).filter(shot => shot.is_pause) {
+    (marked, plain) = (reel.draw(scope, questions, shot), scope.frame(shot.angle))
+    words = lines[3 + shot.question].words().list()
+    expect words[0] == "{shot.question + 1}" and words[2] == "{shot.angle}°"
+
+    var names = Set<Text>()
+    for pixel, color in marked.pixels {
+      if color == plain.pixels[pixel] and color.green > 2 {
+        names.add(scope.slice.minerals[scope.mineral_at(shot.angle, pixel) else continue].name)
+      }
+    }
+
+    // Garnet has no light to leave undimmed.
+    expect names.keys() == if words[1] == "Garnet" { [] } else { [copy words[1]] }
+  }
+}
+
+test "a grain is black at the angle that the key gives" {
+  scope = scope_of([olivine])
+  for index, grain in scope.slice.grains[..8] {
+    angle = dark_angles(grain).trim_suffix("°").to_int() else panic("it has no twin")
+    for pixel, color in scope.frame(angle).pixels {
+      if scope.grain_at(angle, pixel) == u32(index) { expect color == picture.black }
+    }
+  }
+}
+
+test "twins have an angle each, and a mineral that doesn't split light has all of them" {
+  grain = Grain { ..scope_of([albite]).slice.grains[0], host_direction: 30, twin_direction: -10 }
+  expect dark_angles(Grain { ..grain, retardation: 200 }) == "60°, and its twin at 10°"
+  expect dark_angles(Grain { ..grain, retardation: 0 }) == "every angle"
+}
+
+test "the students' sheet lists the minerals by name, with a blank for each answer" {
+  expect student_sheet([garnet, olivine, albite], 30, 2) == """
+    QUIZ
+
+    This slice is 30 µm thick, and lies between crossed filters. It may have the minerals below.
+    Watch the loop, and estimate the share of the view that each one covers.
+
+    Mineral  Birefringence  Highest retardation  Twins    Share of the view
+    Albite   0.009          270 nm, order 1      striped  ______ %
+    Garnet   0              none                 none     ______ %
+    Olivine  0.035          1,050 nm, order 2    none     ______ %
+
+    Watch each outlined grain turn, and name its mineral when the stage pauses.
+
+    Grain 1: ______________________________
+
+    Grain 2: ______________________________
+
+    """
 }

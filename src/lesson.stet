@@ -46,9 +46,11 @@ pub fn save_quiz(folder: Path, scope: Microscope, questions: [Question], shots: 
   saved
 }
 
-// Call this last, so that a lesson that has its key is complete.
-pub fn save_key(folder: Path, scope: Microscope) {
-  io.save("{folder}/key.txt", key.text(scope, census.of(scope)))
+// Call this last, so that a run that stops early leaves no key.txt.
+pub fn save_papers(folder: Path, scope: Microscope, questions: [Question]) {
+  sheet = key.student_sheet(scope.slice.minerals, scope.slice.thickness, questions.size)
+  io.save("{folder}/quiz.txt", sheet)
+  io.save("{folder}/key.txt", key.text(scope, questions, census.of(scope)))
 }
 
 // Frames aren't synced, since there are hundreds, and they can be made again.

@@ -39,7 +39,7 @@ fn make_lesson(options: Options, rock: [Mineral]) {
 
   loop_frames = lesson.save_loop(folder, scope, options.step)
   quiz_frames = lesson.save_quiz(folder, scope, questions, shots)
-  lesson.save_key(folder, scope)
+  lesson.save_papers(folder, scope, questions)
 
   Console.print("Grew {scope.slice.grains.size.with_noun("grain", "grains")}.")
   Console.print("The loop has {loop_frames} frames.")
