@@ -20,7 +20,7 @@ pub fn text(scope: Microscope, questions: [Question], census: Census) -> Text {
 
 pub fn percent(tenths: Int) -> Text { "{tenths / 10}.{tenths % 10}%" }
 
-pub fn answer(scope: Microscope, question: Question) -> Text {
+fn answer(scope: Microscope, question: Question) -> Text {
   scope.slice.minerals[scope.slice.grains[question.grain].mineral].name
 }
 

@@ -3,6 +3,7 @@ import file_details
 import io
 import ./census
 import ./key
+import ./key_map
 import ./microscope { Microscope }
 import ./quiz { Question }
 import ./reel { Shot }
@@ -50,7 +51,10 @@ pub fn save_quiz(folder: Path, scope: Microscope, questions: [Question], shots: 
 pub fn save_papers(folder: Path, scope: Microscope, questions: [Question]) {
   sheet = key.student_sheet(scope.slice.minerals, scope.slice.thickness, questions.size)
   io.save("{folder}/quiz.txt", sheet)
-  io.save("{folder}/key.txt", key.text(scope, questions, census.of(scope)))
+
+  counted = census.of(scope)
+  io.save("{folder}/key.svg", key_map.svg(scope, questions, counted))
+  io.save("{folder}/key.txt", key.text(scope, questions, counted))
 }
 
 // Frames aren't synced, since there are hundreds, and they can be made again.

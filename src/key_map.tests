@@ -1,0 +1,28 @@
+import random
+import ./minerals { Mineral }
+import ./samples { albite, garnet, olivine, scope_of }
+
+test "each mineral's area on the map is its count" {
+  counted = census.of(scope_of([garnet, olivine, albite]))
+  for mineral, path in area_paths(counted, 200) {
+    widths = path.split_text("v1h-")
+      .list()[1..]
+      .map(rest => rest.cut('z').0.to_int() else panic("a width"))
+    expect widths.sum() == counted.counts[mineral]
+  }
+}
+
+test "each number is on its grain" {
+  scope = scope_of([garnet, olivine, albite], side: 600)
+  var rng = random.new(1)
+  for question in quiz.choose(edit rng, scope, 5, 20) {
+    parts = number_badge(scope, question, 1).text()
+    numbers = parts.split('\'').filter_map(part => part.to_int())
+    expect scope.grain_at(0, numbers[1] * 600 + numbers[0]) == question.grain
+  }
+}
+
+test "a name can't add markup" {
+  scope = scope_of([Mineral { ..garnet, name: "<b>&" }])
+  expect svg(scope, [], census.of(scope)).contains(">&lt;b&gt;&amp;: 100.0%</text>")
+}
