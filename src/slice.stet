@@ -104,8 +104,11 @@ fn twin_part(twins: Twins, grown: Crystal, stripe_width: F64, point: Point) -> F
     :simple => across
     :striped => {
       stripes = across / stripe_width
-      unevenness = 1.4 * ripple(vec2(0.6 * stripes, 0.0) + grown.center)
-      (pi * (stripes + unevenness)).sin() * stripe_width / pi
+      drift = 1.4 * ripple(vec2(0.6 * stripes, 0.0) + grown.center)
+
+      // The bias widens one set of stripes and narrows the other, by turns.
+      bias = 2.2 * ripple(vec2(0.0, 0.55 * stripes) + grown.center)
+      ((pi * (stripes + drift)).sin() + bias) * stripe_width / pi
     }
   }
 
