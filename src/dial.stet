@@ -1,5 +1,6 @@
 // What surrounds the field of view: the stage's graduated ring, its angle, a scale bar and a
 // caption.
+import parallel
 import ./lettering
 import ./picture { Picture, Rgb }
 import ./stage { Angle, PictureSide }
@@ -15,7 +16,7 @@ pub fn draw(side: PictureSide, angle: Angle, caption: Str) -> Picture {
 
   var page = Picture {
     side,
-    pixels: List.filled_by(side * side, pixel => ring_color(side, angle, pixel)),
+    pixels: parallel.filled_by(side * side, pixel => ring_color(side, angle, pixel)),
   }
 
   dot = max(side / 280, 1)

@@ -1,4 +1,5 @@
 // What's seen of a slice, at each angle of the stage.
+import parallel
 import random
 import ./dial
 import ./growth
@@ -40,7 +41,8 @@ pub fn Microscope.frame(self, angle: Angle, caption: Str = "") -> Picture {
   }
 
   around = dial.draw(@side, angle, caption)
-  pixels = List.filled_by(@side * @side, pixel => @color_at(angle, pixel) else around.pixels[pixel])
+  pixels =
+    parallel.filled_by(@side * @side, pixel => @color_at(angle, pixel) else around.pixels[pixel])
   Picture { side: @side, pixels }
 }
 

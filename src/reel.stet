@@ -1,4 +1,5 @@
 // The quiz's frames: the stage turns with a grain outlined, and then pauses on it.
+import parallel
 import ./dial
 import ./microscope { Microscope }
 import ./picture { Picture }
@@ -34,14 +35,15 @@ pub fn shots(questions: [Question], step: Step, pause_frames: PauseFrames) -> Li
 pub fn draw(scope: Microscope, questions: [Question], shot: Shot) -> Picture {
   grain = questions[shot.question].grain
   plain = scope.frame(shot.angle, "Grain {shot.question + 1}")
-  shown = List.filled_by(plain.pixels.size, pixel => scope.grain_at(shot.angle, pixel))
+  shown = parallel.filled_by(plain.pixels.size, pixel => scope.grain_at(shot.angle, pixel))
   width = F64(max(scope.side / 240, 1))
   gaps = gaps_to(grain, shown, scope.side, scope.side / 240 + 3)
-  pixels = List.filled_by(shown.size, pixel => {
+  pixels = parallel.filled_by(shown.size, pixel => {
     color = plain.pixels[pixel]
     if shown[pixel] == grain { return color }
     is_dimmed = shot.is_pause and shown[pixel] is not none
     behind = if is_dimmed { color.mixed(picture.black, 0.55) } else { color }
+    if not gaps[pixel].is_finite() { return behind }
 
     // The line has a black border, so that it shows against any color.
     bordered = behind.mixed(picture.black, width + 2.5 - gaps[pixel])

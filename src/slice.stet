@@ -1,5 +1,6 @@
 // A grown rock, cut thin: how each grain treats light, and what's seen at each cell.
 import math { pi }
+import parallel
 import random
 import vectors { vec2 }
 import ./crystal { Crystal, Point, between, ripple, unit_vector }
@@ -51,7 +52,7 @@ pub fn cut(edit rng: random.Rng, minerals: [Mineral], rock: Rock, thickness: Thi
     stripe_widths.push(max(grown.width * between(edit rng, 0.08, 0.2), least_stripe_width))
   }
 
-  cells = List.filled_by(rock.owners.size, cell => {
+  cells = parallel.filled_by(rock.owners.size, cell => {
     grain = try rock.owners[cell]
     grown = rock.crystals[grain]
     point = growth.cell_center(rock.side, cell)
