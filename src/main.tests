@@ -111,3 +111,10 @@ test "a full disk is reported" with scenarios {
     expect result.exit_code == 3 and result.stderr.contains("the lesson is incomplete")
   })
 }
+
+test "the help names the table's columns" with scenarios {
+  with_tool(() => {
+    help = run_command("--help").stdout
+    expect help.starts_with("usage") and help.contains("name, proportion, order and birefringence")
+  })
+}
