@@ -18,3 +18,18 @@
    their own shapes while later ones take the space that's left.
 6. The colors are the ones that a real slice would show, as on a Michel-Lévy chart.
 7. The same table and options make the same lesson, and no file of mine is ever overwritten.
+
+## Other rules
+- A grain's birefringence is its mineral's times sin² of a random tilt, as for a mineral with one
+  optic axis. Minerals have no color of their own, and absorb no light.
+- An untwinned grain is dark when its length is level or upright. A twinned grain's two sets of layers
+  lean 12° to 33° to either side of its length.
+- The slice is slightly wider than the view, so a counted share can differ a little from the table's.
+  Each share is rounded by itself, so they may not add up to exactly 100%.
+- A pixel on a dark boundary line counts for the grain that it's in.
+- The quiz asks about one grain of each mineral, in a random order, before it repeats a mineral. It
+  never repeats a grain, and skips one that shows less than 60% of its mineral's birefringence.
+- The quiz's outline is drawn over the neighbors of its grain, even black ones, and never over the grain.
+- Column names ignore case, and blank rows are skipped. An unknown column, or a name that's listed
+  twice, is refused.
+- A run that fails partway leaves its frames, and no key.txt. Delete the folder to try again.
