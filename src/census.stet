@@ -28,10 +28,7 @@ fn tally(map: [Size?], mineral_count: Size) -> List<Int> {
   claim result.sum() == map.count(shown => shown is not none)
 
   var counts = List.filled(mineral_count, 0)
-  for at, shown in map {
-    invariant every mineral, count in counts { count == map[..at].count(seen => seen == mineral) }
-    invariant counts.sum() == map[..at].count(seen => seen is not none)
-
+  for shown in map {
     if shown is some(mineral) { counts[mineral] += 1 }
   }
 

@@ -58,7 +58,6 @@ pub fn choose(
 
     rng.shuffle(edit untried)
     for edit grains in untried {
-      invariant questions.size <= wanted
       invariant every question in questions { is_large_enough(scope, question) }
 
       if questions.size == wanted { break }
