@@ -14,7 +14,7 @@ The folder has to be new or empty. With the usual options, a lesson takes a few 
 | File | What it is |
 |-|-|
 | loop/00000.ppm, … | One clockwise turn. The view is 4 mm across, and the filters are level and upright. |
-| quiz/00000.ppm, … | For each question, the stage turns at least a quarter with a grain outlined, and pauses where that grain is brightest. |
+| quiz/00000.ppm, … | For each question, the stage turns at least a quarter with a grain outlined, and pauses where its color shows best. |
 | quiz.txt | A sheet for the students, with the minerals to choose from. |
 | key.txt | Each grain's mineral, retardation and dark angles, and each mineral's share of the pixels. |
 | key.svg | A map of the pixels that were counted, with the quiz's grains numbered. |
@@ -55,7 +55,7 @@ These are proved for every slice, size and angle. They're about the pictures tha
 the quiz adds its outline and dimming:
 - After a quarter turn, the field of view is the same picture turned by a quarter, pixel for pixel.
 - Every pixel of a mineral whose birefringence is 0 is pure black.
-- Each mineral's count is the number of pixels that show it at 0°. Each pixel of rock is counted once,
+- Each mineral's count is the number of pixels that show it at 0°. Each pixel of the view is counted once,
   and a share is the nearest tenth of a percent.
 
 Every quiz grain is checked, on each run, to hold a circle that's at least 12 pixels and 1/30 of the

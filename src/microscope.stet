@@ -31,6 +31,9 @@ pub fn Microscope.cell_at(self, angle: Angle, pixel: Int) -> Cell? {
 pub fn Microscope.grain_at(self, angle: Angle, pixel: Int) -> u32? { @cell_at(angle, pixel)?.grain }
 
 pub fn Microscope.mineral_at(self, angle: Angle, pixel: Int) -> Size? {
+  // The rules about a mineral's pixels leave out no part of the field.
+  claim (result is not none) == stage.is_in_field(@side, pixel % @side, pixel / @side)
+
   @slice.grains[try @grain_at(angle, pixel)].mineral
 }
 
