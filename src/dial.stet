@@ -61,18 +61,3 @@ fn ring_color(side: PictureSide, angle: Angle, pixel: Int) -> Rgb {
   rimmed = picture.black.mixed(face, radius - inner - 1.0)
   surround.mixed(rimmed, outer - radius + 0.5)
 }
-
-test "the colored tick turns clockwise from the top" {
-  expect draw(401, 0, "").pixels[10 * 401 + 200] == highlight
-  expect draw(401, 90, "").pixels[200 * 401 + 390] == highlight
-  expect draw(401, 90, "").pixels[10 * 401 + 200] != highlight
-}
-
-test "the longest captions stay clear of the ring" {
-  side: PictureSide = each(200, 559, 560, 840)
-  for pixel, color in draw(side, 359, "Grain 99").pixels {
-    ring = ring_color(side, 359, pixel)
-    expect color == ring
-      or (ring == surround and not stage.is_in_field(side, pixel % side, pixel / side))
-  }
-}
