@@ -34,6 +34,9 @@ pub type Nanometers = Int where 0 <= it <= 100_000
 pub fn retardation(birefringence: Birefringence, thickness: Thickness, cut: Cut) -> Nanometers {
   claim if birefringence == 0.0 { result == 0 }
 
+  // It's the nearest nanometer.
+  claim (F64(result) - 1000.0 * F64(thickness) * birefringence * cut).abs() <= 0.500001
+
   if birefringence == 0.0 { return 0 }
   (birefringence * cut * F64(thickness * 1000)).round().to_int(0, 100_000)
     else panic("the factors' ranges limit their product")

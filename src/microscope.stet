@@ -18,6 +18,9 @@ pub fn prepare(
   side: PictureSide,
   thickness: Thickness,
 ) -> Microscope {
+  claim result.side == side and result.slice.thickness == thickness
+  claim identical(result.slice.minerals, minerals)
+
   rock = growth.grow(edit rng, minerals, stage.grid_side(side), stage.cells_per_mm(side))
   Microscope { side, slice: slice.cut(edit rng, minerals, rock, thickness) }
 }

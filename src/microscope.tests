@@ -1,3 +1,4 @@
+import colors
 import ./samples { albite, garnet, olivine, scope_of }
 
 test "a quarter turn gives the same picture turned, at odd and even sizes" {
@@ -54,6 +55,29 @@ test "there's rock under the whole field of view at every angle" {
     for pixel in 0..scope.side * scope.side {
       expect (scope.cell_at(angle, pixel) is not none)
         == stage.is_in_field(scope.side, pixel % scope.side, pixel / scope.side)
+    }
+  }
+}
+
+test "each pixel passes the light that the plain formula gives" {
+  scope = scope_of([garnet, olivine, albite])
+  angle = each(0, 20, 137, 355)
+  tints = scope.slice.grains.map(
+    grain => light.tint(light.retardation([0.0, 0.035, 0.009][grain.mineral], 30, grain.cut))
+  )
+  for pixel, color in scope.frame(angle).pixels {
+    cell = scope.cell_at(angle, pixel) else continue
+    (grain, tint) = (scope.slice.grains[cell.grain], tints[cell.grain])
+    host = (2.0 * F64(grain.host_direction + angle)).to_radians().sin().powi(2)
+    twin = (2.0 * F64(grain.twin_direction + angle)).to_radians().sin().powi(2)
+    passed = (host + (twin - host) * F64(cell.twin_part) / 255.0) * F64(cell.clarity) / 255.0
+    for (shown, most) in [
+      (color.red, tint.red),
+      (color.green, tint.green),
+      (color.blue, tint.blue),
+    ] {
+      // Rounding to a byte can change the light by 0.0045, and rounding to levels by 0.001.
+      expect colors.srgb_to_linear(F64(shown) / 255.0).is_near(passed * F64(most) / 4095.0, 0.0055)
     }
   }
 }

@@ -37,12 +37,22 @@ pub type Slice {
 }
   claim every grain in @grains { grain.mineral < @minerals.size }
 
+  // A grain's retardation comes from its own mineral and this slice's thickness, and its tint from
+  // that retardation.
+  claim every grain in @grains {
+    grain.retardation
+      == light.retardation(@minerals[grain.mineral].birefringence, @thickness, grain.cut)
+  }
+  claim every grain in @grains { grain.tint == light.tint(grain.retardation) }
+
   // A grain of a mineral that doesn't split light lets none through.
   claim every grain in @grains {
     if @minerals[grain.mineral].birefringence == 0.0 { grain.tint == light.no_light }
   }
 
 pub fn cut(edit rng: random.Rng, minerals: [Mineral], rock: Rock, thickness: Thickness) -> Slice {
+  claim identical(result.minerals, minerals) and result.thickness == thickness
+
   depths = edge_depths(rock)
   cores = deepest_cells(rock, depths)
   var grains = List<Grain>(), stripe_widths = List<F64>()

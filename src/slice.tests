@@ -68,3 +68,46 @@ test "depths rise from the edge of a crystal to its middle" {
   expect edge_depths(rock)
     == [5, 5, 5, 5, 5, 5, 7, 10, 10, 5, 5, 10, 14, 10, 5, 5, 10, 10, 10, 5, 5, 5, 5, 5, 5]
 }
+
+test "light vibrates along a crystal's length, or leans to either side of it in twins" {
+  twins = each(Twins.all)
+  (rock, slice) = slice_of(twins, each(0..5))
+  for index, grain in slice.grains {
+    length = rock.crystals[index].direction
+    lean = grain.host_direction - length
+    expect grain.twin_direction == length - lean
+    expect if twins is :untwinned { lean == 0 } else { 12 <= lean <= 33 }
+  }
+}
+
+test "a slice shows the twins that its mineral has" {
+  twins = each(Twins.all)
+  (_, slice) = slice_of(twins, each(0..5))
+  cells = slice.cells.filter_map(cell => cell)
+  in_twin = cells.count(cell => cell.twin_part > 127)
+  expect if twins is :untwinned { in_twin == 0 } else { cells.size < 4 * in_twin < 3 * cells.size }
+}
+
+test "boundaries are dark, and the rest of a grain is nearly clear" {
+  (rock, slice) = slice_of(:untwinned, each(0..5))
+  var inside = List<Int>()
+  for index, depth in edge_depths(rock) {
+    cell = slice.cells[index] else continue
+    if depth == straight_step { expect cell.clarity < 32 }
+    if depth >= 3 * straight_step { inside.push(cell.clarity) }
+  }
+
+  expect inside.sum() > 210 * inside.size
+}
+
+test "grains are cut at every tilt, as if their optic axes pointed anywhere" {
+  mineral = Mineral { name: "any", proportion: 1, order: 1, birefringence: 0.02, grain_mm: 0.1 }
+  var rng = random.new(1)
+  rock = growth.grow(edit rng, [mineral], 160, 40.0)
+  grains = cut(edit rng, [mineral], rock, 30).grains
+
+  // Of a sphere, the part that's within 30° of a pole is 1 - cos 30°, and within 60° it's a half.
+  for (most, part) in [(0.25, 0.134), (0.75, 0.5)] {
+    expect (F64(grains.count(grain => grain.cut < most)) / F64(grains.size)).is_near(part, 0.04)
+  }
+}
