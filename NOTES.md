@@ -29,6 +29,7 @@
 - A pixel on a dark boundary line counts for the grain that it's in.
 - The quiz asks about one grain of each mineral, in a random order, before it repeats a mineral. It
   never repeats a grain, and skips one that shows less than 60% of its mineral's birefringence.
+- On a twinned grain, the quiz pauses where the set of layers that covers more of it is brightest.
 - The quiz's outline is drawn over the neighbors of its grain, even black ones, and never over the grain.
 - Column names ignore case, and blank rows are skipped. An unknown column, or a name that's listed
   twice, is refused.

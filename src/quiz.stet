@@ -51,6 +51,7 @@ pub fn choose(
   claim result.size <= wanted
   claim every question in result { is_large_enough(scope, question) }
 
+  directions = scope.slice.main_directions()
   var untried = candidates_by_mineral(edit rng, scope), questions = List<Question>()
   while questions.size < wanted and not untried.is_empty() {
     invariant questions.size <= wanted
@@ -62,7 +63,7 @@ pub fn choose(
 
       if questions.size == wanted { break }
       from = questions.last()?.pause else 0
-      if next_question(scope, edit grains, from, step) is some(question) {
+      if next_question(scope, directions, edit grains, from, step) is some(question) {
         questions.push(question)
       }
     }
@@ -86,13 +87,18 @@ fn candidates_by_mineral(edit rng: random.Rng, scope: Microscope) -> List<List<u
 }
 
 // Takes grains from the list until it finds one that's large enough.
-fn next_question(scope: Microscope, edit grains: List<u32>, from: Angle, step: Step) -> Question? {
+fn next_question(
+  scope: Microscope,
+  directions: [Int],
+  edit grains: List<u32>,
+  from: Angle,
+  step: Step,
+) -> Question? {
   claim if result is some(question) { is_large_enough(scope, question) }
 
   while grains.pop() is some(index) {
-    grain = scope.slice.grains[index]
-    pause = pause_after(from, grain.host_direction, step)
-    (column, row) = stage.pixel_over(scope.side, pause, grain.core)
+    pause = pause_after(from, directions[index], step)
+    (column, row) = stage.pixel_over(scope.side, pause, scope.slice.grains[index].core)
     question = Question { grain: index, pause, column, row }
     if has_room(scope, question) { return question }
   }

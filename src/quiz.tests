@@ -55,3 +55,26 @@ test "the stage turns at least a quarter, and never pauses where the grain is da
     expect light.brightness(direction + pause) >= light.full * 3 / 4
   }
 }
+
+// Returns the part of its color that the grain shows, on average over its pixels.
+fn lit_part(scope: Microscope, question: Question) -> F64 {
+  grain = scope.slice.grains[question.grain]
+  host = F64(light.brightness(grain.host_direction + question.pause))
+  twin = F64(light.brightness(grain.twin_direction + question.pause))
+  var total = 0.0, count = 0.0
+  for pixel in 0..scope.side * scope.side {
+    cell = scope.cell_at(question.pause, pixel) else continue
+    if cell.grain != question.grain { continue }
+    total += host + (twin - host) * F64(cell.twin_part) / 255.0
+    count += 1.0
+  }
+
+  total / count / F64(light.full)
+}
+
+test "a grain that's mostly twin isn't paused on where the twin is dark" {
+  // Each of these rocks has a grain that shows under a quarter of its color when its host is lit.
+  scope =
+    scope_of([garnet, Mineral { ..olivine, twins: :simple, order: 4 }, albite], each(5, 11, 12, 13))
+  for question in chosen(scope, 99) { expect lit_part(scope, question) > 0.48 }
+}

@@ -77,6 +77,20 @@ pub fn cut(edit rng: random.Rng, minerals: [Mineral], rock: Rock, thickness: Thi
   Slice { minerals, thickness, grains, side: rock.side, cells }
 }
 
+// Returns each grain's direction of vibration in the set of layers that covers more of it. A grain
+// that was hemmed in on one side can be nearly all twin.
+pub fn Slice.main_directions(self) -> List<Int> {
+  var twin_leads = List.filled(@grains.size, 0)
+  for each_cell in @cells {
+    if each_cell is some(cell) { twin_leads[cell.grain] += 2 * Int(cell.twin_part) - 255 }
+  }
+
+  List.filled_by(@grains.size, index => {
+    grain = @grains[index]
+    if twin_leads[index] > 0 { grain.twin_direction } else { grain.host_direction }
+  })
+}
+
 // Gives a crystal a random tilt to the slice, and so its color.
 fn orient(
   edit rng: random.Rng,
