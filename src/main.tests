@@ -1,5 +1,9 @@
 // These tests run the real main on a simulated machine.
+import colors
 import server/scenarios { CommandResult, read_file_bytes, run_command, start_command }
+import ./papers
+import ./picture { Picture, Rgb }
+import ./viewer
 
 const rock = """
   name,proportion,order,birefringence,twins
@@ -46,6 +50,144 @@ test "the quiz pauses by repeating a frame" with scenarios {
   })
 }
 
+// The next tests look only at the saved files, as the instructor and her students do.
+fn save_graded_lesson(seed: Int) {
+  scenarios.write_file(
+    "rock.csv",
+    """
+      name,proportion,order,birefringence,twins,grain_mm
+      Olivine,30,2,0.035,none,0.6
+      Garnet,20,1,0,none,0.6
+      Augite,25,3,0.02,simple,0.7
+      Albite,25,3,0.009,striped,0.7
+      """,
+  )
+  options = "--size 200 --step 30 --questions 6 --pause 2 --thickness 45 --seed {seed}"
+  expect run_command("rock.csv -o out {options}").exit_code == 0
+}
+
+fn saved_text(name: Str) -> Text {
+  scenarios.read_file("out/{name}") else panic("it wasn't saved")
+}
+
+fn saved_frames(folder: Str) -> List<Picture> {
+  var frames = List<Picture>()
+  while read_file_bytes("out/{folder}/{frames.size.zero_pad(5)}.ppm") is some(file) {
+    frames.push(viewer.from_ppm(file, 200))
+  }
+
+  frames
+}
+
+fn saved_pauses() -> List<Picture> {
+  saved_frames("quiz").chunks_by(frame => frame).filter(run => run.size > 1).map(run => copy run[0])
+}
+
+test "the frames' numbers and angles are the key's" with scenarios {
+  with_tool(() => {
+    save_graded_lesson(each(1, 2))
+    answers = papers.answers(saved_text("key.txt"))
+    expect answers.map(answer => answer.number) == [1, 2, 3, 4, 5, 6]
+
+    // Each number stays up until the end of its pause, and the stage never skips a step.
+    var expected = List<Text>(), angle = 0
+    for answer in answers {
+      while angle != answer.pause and expected.size < 100 {
+        expected.push("Grain {answer.number} at {angle}°")
+        angle = (angle + 30) % 360
+      }
+
+      expected.grow_by(2, "Grain {answer.number} at {angle}°")
+      angle = (angle + 30) % 360
+    }
+
+    expect saved_frames("quiz")
+        .map(frame => "{viewer.text_in(frame, :top_left)} at {viewer.text_in(frame, :top_right)}")
+      == expected
+  })
+}
+
+// Returns how the light of these colors is divided among red, green and blue.
+fn hue_of(shown: [Rgb]) -> [F64; 3] {
+  var light = [0.0; 3]
+  for color in shown {
+    for channel, byte in [color.red, color.green, color.blue] {
+      light[channel] += colors.srgb_to_linear(F64(byte) / 255.0)
+    }
+  }
+
+  whole = light[0] + light[1] + light[2]
+  [light[0] / whole, light[1] / whole, light[2] / whole]
+}
+
+test "each pause outlines the grain that has its number on the map, and the key describes it"
+    with scenarios {
+  with_tool(() => {
+    save_graded_lesson(each(1, 2, 3))
+    (map, pauses, loop_frames) = (saved_text("key.svg"), saved_pauses(), saved_frames("loop"))
+    (answers, mapped) = (papers.answers(saved_text("key.txt")), papers.mapped_minerals(map))
+    expect answers.size == 6 and pauses.size == 6
+    for index, answer in answers {
+      badge = papers.badge(map, answer.number, 200)
+      expect mapped.get(badge) == answer.mineral
+
+      inside = viewer.outlined_with(pauses[index], viewer.turned(200, badge, answer.pause)) else []
+      expect inside.size >= 113  // A circle that's 12 wide.
+
+      // Turning back rounds a few of the pixels at the edge into a neighbor.
+      named = inside.count(
+        place => mapped.get(viewer.turned(200, place, -answer.pause)) == answer.mineral
+      )
+      expect 10 * named >= 9 * inside.size
+
+      shown = inside.map(((x, y)) => pauses[index].pixels[y * 200 + x])
+      expect shown == inside.map(((x, y)) => loop_frames[answer.pause / 30].pixels[y * 200 + x])
+
+      // It's the table's birefringence times 45 µm.
+      highest = match answer.mineral {
+        "Olivine" => 1575
+        "Augite" => 900
+        "Albite" => 405
+        else => 0
+      }
+
+      expect highest * 6 / 10 <= answer.retardation <= highest
+      if highest == 0 {
+        expect shown.all(color => color == picture.black)
+      } else {
+        charted = hue_of([light.tint(answer.retardation).at(light.full)])
+        for channel, part in hue_of(shown) { expect part.is_near(charted[channel], 0.01) }
+      }
+    }
+  })
+}
+
+test "the students' sheet is for the thickness and the questions that were saved" with scenarios {
+  with_tool(() => {
+    save_graded_lesson(1)
+    sheet = saved_text("quiz.txt")
+    expect sheet.contains("This slice is 45 µm thick") and sheet.count(": ____") == 6
+    expect sheet.contains("""
+      Albite   0.009          405 nm, order 1      striped     ______ %
+      Augite   0.02           900 nm, order 2      two halves  ______ %
+      Garnet   0              none                 none        ______ %
+      Olivine  0.035          1,575 nm, order 3    none        ______ %
+      """)
+  })
+}
+
+test "the map's legend gives the shares of its colors" with scenarios {
+  with_tool(() => {
+    save_graded_lesson(1)
+    map = saved_text("key.svg")
+    mapped = papers.mapped_minerals(map)
+    for name in ["Olivine", "Garnet", "Augite", "Albite"] {
+      share = 100.0 * F64(mapped.count((_, mineral) => mineral == name)) / F64(mapped.size)
+      expect map.contains(">{name}: {share.to_fixed(1)}%</text>")
+    }
+  })
+}
+
 test "a rock of specks gets its loop, an empty quiz and a warning" with scenarios {
   with_tool(() => {
     scenarios.write_file(
@@ -56,6 +198,8 @@ test "a rock of specks gets its loop, an empty quiz and a warning" with scenario
     expect result.exit_code == 0 and result.stdout.contains("0 questions in 0 frames")
     expect result.stderr.contains("too few grains are clear enough for 2 questions")
     expect read_file_bytes("out/loop/00011.ppm") is not none
+    expect saved_text("key.txt").contains("No grain was clear enough to ask about.")
+    expect not saved_text("quiz.txt").contains("Grain")
   })
 }
 

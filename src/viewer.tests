@@ -1,5 +1,40 @@
 // Reads a picture as a person would, with none of the code that drew it.
-import ./picture { Picture }
+import ./picture { Picture, Rgb }
+
+pub fn from_ppm(file: [u8], side: Int) -> Picture {
+  bytes = file.strip_prefix("P6\n{side} {side}\n255\n") else panic("expected a PPM header")
+  Picture {
+    side,
+    pixels: bytes.chunks(3).map(rgb => Rgb { red: rgb[0], green: rgb[1], blue: rgb[2] }),
+  }
+}
+
+// Returns the column and row to which a clockwise turn about the middle takes a pixel.
+pub fn turned(side: Int, place: (Int, Int), degrees: Int) -> (Int, Int) {
+  middle = F64(side - 1) / 2.0
+  (x, y) = (F64(place.0) - middle, F64(place.1) - middle)
+  (sine, cosine) = (F64(degrees).to_radians().sin(), F64(degrees).to_radians().cos())
+  (
+    (middle + x * cosine - y * sine).round().to_int_clamped(),
+    (middle + x * sine + y * cosine).round().to_int_clamped(),
+  )
+}
+
+const yellow = Rgb { red: 255, green: 214, blue: 64 }
+
+// Returns the places that are inside the same yellow line as this one, or none if no line
+// closes it in.
+pub fn outlined_with(page: Picture, start: (Int, Int)) -> List<(Int, Int)>? {
+  var found = Set.of([start]), waiting: List<(Int, Int)> = [start]
+  while waiting.pop() is some((column, row)) {
+    for (x, y) in [(column - 1, row), (column + 1, row), (column, row - 1), (column, row + 1)] {
+      if not (0 <= x < page.side and 0 <= y < page.side) { return none }
+      if page.pixels[y * page.side + x] != yellow and found.add((x, y)) { waiting.push((x, y)) }
+    }
+  }
+
+  found.keys()
+}
 
 const alphabet = "0123456789Gaimnr°"
 
