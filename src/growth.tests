@@ -95,3 +95,48 @@ test "halving the grain size makes about four times as many grains" {
   expect 48 <= grown(1, [mineral], 200).crystals.size <= 54
   expect 195 <= grown(1, [Mineral { ..mineral, grain_mm: 0.25 }], 200).crystals.size <= 210
 }
+
+// Counts the cells that break the outline of the mineral's crystals. They're in another mineral,
+// though one of its crystals would reach them sooner than it reached some cell of its own.
+fn Rock.dents(self, mineral: Int) -> Int {
+  var dents = 0
+  for index, grown in @crystals {
+    if grown.mineral != mineral { continue }
+    times = List.filled_by(@owners.size, cell => grown.arrival(cell_center(@side, cell)))
+    var last = 0.0
+    for cell, owner in @owners {
+      if owner == u32(index) { last = max(last, times[cell]) }
+    }
+
+    for cell, time in times {
+      if time < last and @mineral_at(cell) is some(other) and other != mineral { dents += 1 }
+    }
+  }
+
+  dents
+}
+
+test "the earlier mineral has its own outline, and the later one has the space that's left" {
+  first = Mineral { name: "first", proportion: 15, order: 1, birefringence: 0, grain_mm: 1.5 }
+  second = Mineral { name: "second", proportion: 85, order: 2, birefringence: 0 }
+  seed = each(1..=8)
+  expect grown(seed, [first, second], 100).dents(0) == 0
+  expect grown(seed, [Mineral { ..first, order: 3 }, second], 100).dents(0) > 100
+}
+
+test "a crystal has the shape that the table gives its mineral" {
+  shape = each(Shape.all)
+  mineral = Mineral { name: "any", proportion: 1, order: 1, birefringence: 0, shape }
+  crystals = grown(1, [mineral], 100).crystals
+  var stretch = 0.0, lopsidedness = 0.0
+  for one in crystals {
+    [ahead, beside, behind] = [0, 90, 180].map(
+      turn => one.arrival(one.center + crystal.unit_vector(one.direction + turn).scale(10.0))
+    ) else panic("there are three")
+    stretch += beside / ahead / F64(crystals.size)
+    lopsidedness += (ahead / behind - 1.0).abs() / F64(crystals.size)
+  }
+
+  expect (stretch > 2.5) == (shape is :lath)
+  expect (lopsidedness > 0.05) == (shape is :irregular)
+}

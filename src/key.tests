@@ -78,3 +78,30 @@ test "the students' sheet lists the minerals by name, with a blank for each answ
 
     """
 }
+
+test "each row of the key describes its own question's grain" {
+  scope = scope_of([garnet, olivine, albite])
+  var rng = random.new(1)
+  questions = quiz.choose(edit rng, scope, 5, 12)
+  lines = text(scope, questions, census.of(scope)).lines()
+  expect questions.size == 12
+  for index, question in questions {
+    grain = scope.slice.grains[question.grain]
+    nm = grain.retardation
+    order = if nm <= 550 { 1 } else { 2 }
+    expect lines[3 + index].split_text("  ").map(cell => cell.trim()).filter(cell => cell != "")
+      == [
+        "{index + 1}",
+        ["Garnet", "Olivine", "Albite"][grain.mineral],
+        "{question.pause}°",
+        if grain.mineral == 0 { "none" } else { "{nm.with_commas()} nm, order {order}" },
+        dark_angles(grain),
+      ]
+  }
+}
+
+test "the table's proportions are given as percentages, whatever they add up to" {
+  scope = scope_of([Mineral { ..garnet, proportion: 0.5 }, Mineral { ..olivine, proportion: 1 }])
+  rows = share_table(scope, census.of(scope)).lines()
+  expect rows[1].ends_with(" 33.3%") and rows[2].ends_with(" 66.7%")
+}

@@ -47,3 +47,74 @@ test "a crystal brightens steadily, and dims in the same way" {
   expect brightness(degrees) < brightness(degrees + 1)
   expect brightness(degrees) == brightness(90 - degrees)
 }
+
+// The CIE 1931 observer's published x, y and z, in thousandths, for each 10 nm from 390 to 710.
+const observer = [
+  (4, 0, 20),
+  (14, 0, 68),
+  (44, 1, 207),
+  (134, 4, 646),
+  (284, 12, 1386),
+  (348, 23, 1747),
+  (336, 38, 1772),
+  (291, 60, 1669),
+  (195, 91, 1288),
+  (96, 139, 813),
+  (32, 208, 465),
+  (5, 323, 272),
+  (9, 503, 158),
+  (63, 710, 78),
+  (166, 862, 42),
+  (290, 954, 20),
+  (433, 995, 9),
+  (595, 995, 4),
+  (762, 952, 2),
+  (916, 870, 2),
+  (1026, 757, 1),
+  (1062, 631, 1),
+  (1003, 503, 0),
+  (854, 381, 0),
+  (642, 265, 0),
+  (448, 175, 0),
+  (284, 107, 0),
+  (165, 61, 0),
+  (87, 32, 0),
+  (47, 17, 0),
+  (23, 8, 0),
+  (11, 4, 0),
+  (6, 2, 0),
+]
+
+// Returns the part of the lamp's light that's passed, for the primary with this mix of x, y and z.
+fn passed_by_table(retardation: Nanometers, mix: [F64; 3]) -> F64 {
+  var passed = 0.0, whole = 0.0
+  for index, (x, y, z) in observer {
+    response = mix[0] * F64(x) + mix[1] * F64(y) + mix[2] * F64(z)
+    phase = 2.0 * pi * F64(retardation) / F64(390 + 10 * index)
+    passed += response * (1.0 - phase.cos()) / 2.0
+    whole += response
+  }
+
+  (passed / whole).clamp(0.0, 1.0)
+}
+
+test "the first five orders' tints are those that the published observer gives" {
+  for nm in 0..=2750 by 10 {
+    color = tint(nm)
+    for (amount, mix) in [
+      (color.red, [3.24, -1.537, -0.499]),
+      (color.green, [-0.969, 1.876, 0.042]),
+      (color.blue, [0.056, -0.204, 1.057]),
+    ] {
+      expect (F64(amount) / F64(full)).is_near(passed_by_table(nm, mix), 0.02)
+    }
+  }
+}
+
+test color_order {
+  1    => 1
+  550  => 1
+  551  => 2
+  1100 => 2
+  1101 => 3
+}

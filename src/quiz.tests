@@ -78,3 +78,47 @@ test "a grain that's mostly twin isn't paused on where the twin is dark" {
     scope_of([garnet, Mineral { ..olivine, twins: :simple, order: 4 }, albite], each(5, 11, 12, 13))
   for question in chosen(scope, 99) { expect lit_part(scope, question) > 0.48 }
 }
+
+// Tries the circle at every pixel.
+fn fits_circle(shown: [u32?], side: Int, grain: u32, radius: Int) -> Bool {
+  var offsets = List<Int>()
+  for down in -radius..=radius {
+    for right in -radius..=radius {
+      if F64(right).hypot(F64(down)) <= F64(radius) { offsets.push(down * side + right) }
+    }
+  }
+
+  for pixel in radius * (side + 1)..shown.size - radius * (side + 1) {
+    if shown[pixel] == grain and offsets.all(offset => shown[pixel + offset] == grain) {
+      return true
+    }
+  }
+
+  false
+}
+
+test "no bright grain with two pixels to spare is left out, and no cramped one is let in" {
+  (side, radius) = each((200, 6), (480, 8))
+  scope = scope_of([garnet, olivine, albite], each(1, 2), side)
+  asked = chosen(scope, 99).map(question => question.grain)
+  shown = List.filled_by(side * side, pixel => scope.grain_at(0, pixel))
+  for index, grain in scope.slice.grains {
+    if asked.has(u32(index)) {
+      // Turning the stage moves an edge by less than a pixel.
+      expect fits_circle(shown, side, u32(index), radius - 1)
+    } else if grain.mineral == 0 or grain.cut >= 0.6 {
+      expect not fits_circle(shown, side, u32(index), radius + 2)
+    }
+  }
+}
+
+test "the minerals aren't asked about in an order that a student could guess" {
+  scope = scope_of([garnet, olivine, albite])
+  var orders = Set<List<Int>>()
+  for seed in 0..40 {
+    var rng = random.new(seed)
+    orders.add(choose(edit rng, scope, 30, 3).map(question => mineral_of(scope, question)))
+  }
+
+  expect orders.size == 6
+}
