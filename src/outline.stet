@@ -1,0 +1,123 @@
+// Finds the pixels that are near a grain's edge, where the quiz draws its outline.
+//
+// `shown` has the grain that each pixel shows, in rows that are `side` long.
+import ./stage { PictureSide }
+
+// No part of the outline is more than this many pixels across or down from its grain.
+pub fn reach(side: PictureSide) -> Int { side / 240 + 3 }
+
+type Distance = Int where -12 <= it <= 12
+
+// How far a pixel is from one on the grain's edge.
+pub data Gap { right: Distance, down: Distance }
+
+pub fn Gap.squared(self) -> Int { @right * @right + @down * @down }
+
+// The pixel shows the grain, and one of the four beside it doesn't.
+pub fn is_edge(shown: [u32?], side: PictureSide, grain: u32, pixel: Int) -> Bool {
+  side <= pixel < shown.size - side
+    and shown[pixel] == grain
+    and not (shown[pixel - 1] == grain
+      and shown[pixel + 1] == grain
+      and shown[pixel - side] == grain
+      and shown[pixel + side] == grain)
+}
+
+// The gap leads back from the pixel to the grain's edge.
+pub spec fn leads_to_edge(
+  shown: [u32?],
+  side: PictureSide,
+  grain: u32,
+  pixel: Int,
+  gap: Gap,
+) -> Bool {
+  -reach(side) <= gap.right <= reach(side)
+    and -reach(side) <= gap.down <= reach(side)
+    and is_edge(shown, side, grain, pixel - gap.down * side - gap.right)
+}
+
+// No pixel within reach of this one has a longer gap than the one that leads here.
+pub spec fn is_covered(gaps: [Gap?], side: PictureSide, pixel: Int) -> Bool {
+  every down in -reach(side)..=reach(side) {
+    every right in -reach(side)..=reach(side) {
+      is_within(gaps, pixel + down * side + right, right * right + down * down)
+    }
+  }
+}
+
+pub spec fn is_within(gaps: [Gap?], pixel: Int, squared: Int) -> Bool {
+  0 <= pixel < gaps.size and gaps[pixel] is some(gap) and gap.squared() <= squared
+}
+
+// Returns each pixel's shortest gap from the grain's edge, or none if that's out of reach.
+pub fn gaps(shown: [u32?], side: PictureSide, grain: u32) -> List<Gap?> {
+  claim result.size == shown.size
+  claim every pixel, found in result {
+    if found is some(gap) { leads_to_edge(shown, side, grain, pixel, gap) }
+  }
+
+  claim every pixel in 0..shown.size {
+    if is_edge(shown, side, grain, pixel) { is_covered(result, side, pixel) }
+  }
+
+  var shortest: List<Gap?> = List.filled(shown.size, none)
+  for pixel in 0..shown.size {
+    invariant shortest.size == shown.size
+    invariant every at, found in shortest {
+      if found is some(gap) { leads_to_edge(shown, side, grain, at, gap) }
+    }
+
+    invariant every done in 0..pixel {
+      if is_edge(shown, side, grain, done) { is_covered(shortest, side, done) }
+    }
+
+    if is_edge(shown, side, grain, pixel) { cover(edit shortest, side, pixel) }
+  }
+
+  shortest
+}
+
+// Each gap is as it was, or is now a shorter one that leads to `center`.
+spec fn is_shortened(before: [Gap?], after: [Gap?], side: PictureSide, center: Int) -> Bool {
+  after.size == before.size and every pixel in 0..after.size {
+    after[pixel] == before[pixel]
+      or (after[pixel] is some(gap)
+        and -reach(side) <= gap.right <= reach(side)
+        and -reach(side) <= gap.down <= reach(side)
+        and pixel - gap.down * side - gap.right == center
+        and not is_within(before, pixel, gap.squared()))
+  }
+}
+
+// The dial is wider than the reach, so every pixel that's named here is in the picture.
+fn cover(edit shortest: [Gap?], side: PictureSide, center: Int) {
+  claim is_shortened(old shortest, shortest, side, center)
+  claim is_covered(shortest, side, center)
+
+  for down in -reach(side)..reach(side) + 1 {
+    invariant is_shortened(old shortest, shortest, side, center)
+    invariant every y in -reach(side)..down {
+      every x in -reach(side)..=reach(side) {
+        is_within(shortest, center + y * side + x, x * x + y * y)
+      }
+    }
+
+    for right in -reach(side)..reach(side) + 1 {
+      invariant is_shortened(old shortest, shortest, side, center)
+      invariant every y in -reach(side)..down {
+        every x in -reach(side)..=reach(side) {
+          is_within(shortest, center + y * side + x, x * x + y * y)
+        }
+      }
+
+      invariant every x in -reach(side)..right {
+        is_within(shortest, center + down * side + x, x * x + down * down)
+      }
+
+      gap = Gap { right, down }
+      pixel = center + down * side + right
+      if shortest[pixel] is some(known) and known.squared() <= gap.squared() { continue }
+      shortest[pixel] = gap
+    }
+  }
+}
