@@ -13,6 +13,10 @@ pub data Gap { right: Distance, down: Distance }
 
 pub fn Gap.squared(self) -> Int { @right * @right + @down * @down }
 
+pub spec fn Gap.is_in_reach(self, side: PictureSide) -> Bool {
+  -reach(side) <= @right <= reach(side) and -reach(side) <= @down <= reach(side)
+}
+
 // The pixel shows the grain, and one of the four beside it doesn't.
 pub fn is_edge(shown: [u32?], side: PictureSide, grain: u32, pixel: Int) -> Bool {
   side <= pixel < shown.size - side
@@ -31,9 +35,7 @@ pub spec fn leads_to_edge(
   pixel: Int,
   gap: Gap,
 ) -> Bool {
-  -reach(side) <= gap.right <= reach(side)
-    and -reach(side) <= gap.down <= reach(side)
-    and is_edge(shown, side, grain, pixel - gap.down * side - gap.right)
+  gap.is_in_reach(side) and is_edge(shown, side, grain, pixel - gap.down * side - gap.right)
 }
 
 // No pixel within reach of this one has a longer gap than the one that leads here.
@@ -77,13 +79,35 @@ pub fn gaps(shown: [u32?], side: PictureSide, grain: u32) -> List<Gap?> {
   shortest
 }
 
+// A pixel that's beside the grain, and not in it, has a gap of 1.
+pub proof fn closes_in(
+  shown: [u32?],
+  side: PictureSide,
+  grain: u32,
+  found: [Gap?],
+  pixel: Int,
+  right: Int,
+  down: Int,
+) {
+  spec inside = pixel - down * side - right
+
+  require (right == 0 and (down == 1 or down == -1)) or (down == 0 and (right == 1 or right == -1))
+  require 0 <= pixel < shown.size, side <= inside < shown.size - side
+  require shown[inside] == grain, shown[pixel] != grain
+  require if is_edge(shown, side, grain, inside) { is_covered(found, side, inside) }
+
+  claim is_within(found, pixel, 1)
+
+  prove is_edge(shown, side, grain, inside)
+  prove is_within(found, inside + down * side + right, right * right + down * down)
+}
+
 // Each gap is as it was, or is now a shorter one that leads to `center`.
 spec fn is_shortened(before: [Gap?], after: [Gap?], side: PictureSide, center: Int) -> Bool {
   after.size == before.size and every pixel in 0..after.size {
     after[pixel] == before[pixel]
       or (after[pixel] is some(gap)
-        and -reach(side) <= gap.right <= reach(side)
-        and -reach(side) <= gap.down <= reach(side)
+        and gap.is_in_reach(side)
         and pixel - gap.down * side - gap.right == center
         and not is_within(before, pixel, gap.squared()))
   }

@@ -15,7 +15,10 @@ pub fn Rgb.mixed(self, other: Rgb, part: F64) -> Rgb {
 }
 
 fn mix(from: u8, to: u8, part: F64) -> u8 {
-  u8((F64(from) + (F64(to) - F64(from)) * part.clamp(0.0, 1.0)).round().to_int_clamped(0, 255))
+  claim if part >= 1.0 { result == to }
+
+  if part >= 1.0 { return to }
+  u8((F64(from) + (F64(to) - F64(from)) * max(part, 0.0)).round().to_int_clamped(0, 255))
 }
 
 // A picture's width and height, in pixels.

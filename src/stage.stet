@@ -36,6 +36,27 @@ pub fn is_in_field(side: PictureSide, column: Int, row: Int) -> Bool {
   x * x + y * y <= field_width(side) * field_width(side)
 }
 
+// The dial keeps the field a twentieth of the picture from each of its sides.
+pub proof fn field_has_margin(side: PictureSide, column: Int, row: Int) {
+  require 0 <= column < side, 0 <= row < side
+
+  spec margin = side / 20 - 1
+  claim if is_in_field(side, column, row) {
+    margin <= column < side - margin and margin <= row < side - margin
+  }
+
+  spec width = field_width(side)
+  spec x = centered(side, column)
+  spec y = centered(side, row)
+  prove x * x >= 0 and y * y >= 0
+  within_square_root(x, width)
+  within_square_root(y, width)
+}
+
+proof fn within_square_root(n: Int, limit: Size) {
+  claim if n * n <= limit * limit { -limit <= n <= limit }
+}
+
 // Returns the index of the cell that a pixel shows, or none if the pixel is outside the field.
 pub fn cell_under(side: PictureSide, angle: Angle, column: Int, row: Int) -> Int? {
   if not is_in_field(side, column, row) { return none }
