@@ -33,6 +33,14 @@ pub fn Microscope.cell_at(self, angle: Angle, pixel: Int) -> Cell? {
 
 pub fn Microscope.grain_at(self, angle: Angle, pixel: Int) -> u32? { @cell_at(angle, pixel)?.grain }
 
+// Returns the grain that each pixel shows, in rows.
+pub fn Microscope.grains_at(self, angle: Angle) -> List<u32?> {
+  claim result.size == @side * @side
+  claim every pixel in 0..result.size { result[pixel] == @grain_at(angle, pixel) }
+
+  parallel.filled_by(@side * @side, pixel => @grain_at(angle, pixel))
+}
+
 pub fn Microscope.mineral_at(self, angle: Angle, pixel: Int) -> Size? {
   // The rules about a mineral's pixels leave out no part of the field.
   claim (result is not none) == stage.is_in_field(@side, pixel % @side, pixel / @side)
@@ -66,14 +74,21 @@ fn color_of(grain: Grain, cell: Cell, angle: Angle) -> Rgb {
 
 // A quarter turn later, the field of view is the same picture turned by a quarter, pixel for pixel.
 // That includes the turn from the end of the loop to its start.
-pub proof fn repeats_every_quarter_turn(scope: Microscope, angle: Angle, column: Int, row: Int) {
+pub proof fn repeats_every_quarter_turn(
+  scope: Microscope,
+  angle: Angle,
+  caption: Str,
+  column: Int,
+  row: Int,
+) {
   require 0 <= column < scope.side, 0 <= row < scope.side
 
   spec side = scope.side
   spec later = stage.turned(angle, 90)
   spec pixel = row * side + column
   spec moved = column * side + (side - 1 - row)
-  claim if scope.frame(angle) returns before and scope.frame(later) returns after {
+  claim if scope.frame(angle, caption) returns before
+      and scope.frame(later, caption) returns after {
     if stage.is_in_field(side, column, row) { after.pixels[moved] == before.pixels[pixel] }
   }
 
@@ -85,6 +100,22 @@ pub proof fn repeats_every_quarter_turn(scope: Microscope, angle: Angle, column:
   prove every direction in -1000..1000 {
     light.brightness(direction + later) == light.brightness(direction + angle)
   }
+}
+
+// A quarter turn takes each pixel's grain with it.
+pub proof fn grains_turn(scope: Microscope, angle: Angle, column: Int, row: Int) {
+  require 0 <= column < scope.side, 0 <= row < scope.side
+
+  spec side = scope.side
+  spec later = stage.turned(angle, 90)
+  claim if scope.grains_at(angle) returns before and scope.grains_at(later) returns after {
+    after[column * side + side - 1 - row] == before[row * side + column]
+  }
+
+  stage.is_in_picture(side, column, row)
+  stage.is_in_picture(side, side - 1 - row, column)
+  prove stage.cell_under(side, later, side - 1 - row, column)
+    == stage.cell_under(side, angle, column, row)
 }
 
 // Every pixel of a mineral that doesn't split light is pure black, at every angle.

@@ -1,6 +1,8 @@
 // Finds the pixels that are near a grain's edge, where the quiz draws its outline.
 //
 // `shown` has the grain that each pixel shows, in rows that are `side` long.
+part proofs/outline
+
 import ./stage { PictureSide }
 
 // No part of the outline is more than this many pixels across or down from its grain.

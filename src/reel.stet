@@ -65,12 +65,14 @@ pub fn draw(scope: Microscope, questions: [Question], shot: Shot) -> Picture {
     }
   }
 
+  // The outline has no holes.
   claim every pixel in 0..scope.side * scope.side {
     if not shows(scope, shot.angle, asked, pixel) and touches(scope, shot.angle, asked, pixel) {
       result.pixels[pixel] == dial.highlight
     }
   }
 
+  // Nothing else is outlined, a pause dims the other grains, and the caption counts from 1.
   claim if scope.frame(shot.angle, "Grain {shot.question + 1}") returns view {
     every pixel in 0..scope.side * scope.side {
       if not is_near(scope, shot.angle, asked, pixel) {
@@ -85,7 +87,7 @@ pub fn draw(scope: Microscope, questions: [Question], shot: Shot) -> Picture {
 
   grain = questions[shot.question].grain
   plain = scope.frame(shot.angle, "Grain {shot.question + 1}")
-  shown = parallel.filled_by(plain.pixels.size, pixel => scope.grain_at(shot.angle, pixel))
+  shown = scope.grains_at(shot.angle)
   gaps = gaps_to(scope, shot.angle, grain, shown)
   pixels = parallel.filled_by(shown.size, pixel => {
     color = plain.pixels[pixel]
@@ -110,6 +112,7 @@ pub fn draw(scope: Microscope, questions: [Question], shot: Shot) -> Picture {
   Picture { side: scope.side, pixels }
 }
 
+// This is `outline.gaps`, with its claims put in terms of what the microscope shows.
 fn gaps_to(scope: Microscope, angle: Angle, grain: u32, shown: [u32?]) -> List<Gap?> {
   proved require shown.size == scope.side * scope.side
   proved require every pixel in 0..shown.size { shown[pixel] == scope.grain_at(angle, pixel) }
@@ -201,4 +204,61 @@ fn outlined(behind: Rgb, side: PictureSide, squared_gap: Int) -> Rgb {
   prove if 0 <= squared_gap <= 1 { 0.0 <= gap <= 1.1 }
   prove if 0 <= squared_gap <= 1 { width + 1.3 - gap >= 1.0 }
   behind.mixed(picture.black, width + 2.5 - gap).mixed(dial.highlight, width + 1.3 - gap)
+}
+
+// A quiz frame's field of view also repeats after a quarter turn, with its outline and dimming.
+pub proof fn repeats_every_quarter_turn(
+  scope: Microscope,
+  questions: [Question],
+  shot: Shot,
+  column: Int,
+  row: Int,
+) {
+  require 0 <= column < scope.side, 0 <= row < scope.side, shot.question < questions.size
+
+  spec side = scope.side
+  spec later = Shot { ..shot, angle: stage.turned(shot.angle, 90) }
+  spec pixel = row * side + column
+  spec moved = column * side + side - 1 - row
+  claim if draw(scope, questions, shot) returns before
+      and draw(scope, questions, later) returns after {
+    if stage.is_in_field(side, column, row) { after.pixels[moved] == before.pixels[pixel] }
+  }
+
+  stage.is_in_picture(side, column, row)
+  stage.is_in_picture(side, side - 1 - row, column)
+  stage.field_has_margin(side, column, row)
+  microscope.repeats_every_quarter_turn(scope, shot.angle, "Grain {shot.question + 1}", column, row)
+  microscope.grains_turn(scope, shot.angle, column, row)
+  if stage.is_in_field(side, column, row)
+      and scope.grains_at(shot.angle) returns first
+      and scope.grains_at(later.angle) returns second {
+    prove every y in 0..side {
+      every x in 0..side { outline.is_turned_at(first, second, side, x, y) }
+    } by {
+      microscope.grains_turn(scope, shot.angle, x, y)
+      stage.is_in_picture(side, x, y)
+      stage.is_in_picture(side, side - 1 - y, x)
+    }
+
+    outline.gaps_turn(first, second, side, questions[shot.question].grain, column, row)
+  }
+}
+
+// In a quiz frame too, a mineral that doesn't split light is pure black. The one exception is where
+// the outline of another grain may lie over it.
+pub proof fn stays_black(scope: Microscope, questions: [Question], shot: Shot, pixel: Int) {
+  require 0 <= pixel < scope.side * scope.side, shot.question < questions.size
+
+  spec asked = questions[shot.question].grain
+  claim if draw(scope, questions, shot) returns frame
+      and scope.mineral_at(shot.angle, pixel) returns some(mineral) {
+    if scope.slice.minerals[mineral].birefringence == 0.0
+        and (shows(scope, shot.angle, asked, pixel)
+          or not is_near(scope, shot.angle, asked, pixel)) {
+      frame.pixels[pixel] == picture.black
+    }
+  }
+
+  microscope.stays_black(scope, shot.angle, "Grain {shot.question + 1}", pixel)
 }

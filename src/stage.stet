@@ -36,7 +36,7 @@ pub fn is_in_field(side: PictureSide, column: Int, row: Int) -> Bool {
   x * x + y * y <= field_width(side) * field_width(side)
 }
 
-// The dial keeps the field a twentieth of the picture from each of its sides.
+// The dial keeps the field about a twentieth of the picture from each of its sides.
 pub proof fn field_has_margin(side: PictureSide, column: Int, row: Int) {
   require 0 <= column < side, 0 <= row < side
 
@@ -51,6 +51,14 @@ pub proof fn field_has_margin(side: PictureSide, column: Int, row: Int) {
   prove x * x >= 0 and y * y >= 0
   within_square_root(x, width)
   within_square_root(y, width)
+}
+
+// A column and a row make one of the picture's pixels, and can be worked out from it again.
+pub proof fn is_in_picture(side: PictureSide, column: Int, row: Int) {
+  require 0 <= column < side, 0 <= row < side
+
+  spec pixel = row * side + column
+  claim 0 <= pixel < side * side and pixel % side == column and pixel / side == row
 }
 
 proof fn within_square_root(n: Int, limit: Size) {
