@@ -25,6 +25,12 @@ pub fn reserve_folder(folder: Path) {
 
 // Saves one whole turn, and returns the number of frames.
 pub fn save_loop(folder: Path, scope: Microscope, step: Step) -> Int {
+  claim before save_frame(_, number, ppm) {
+    0 <= number * step < 360 and ppm == scope.frame(number * step).ppm()
+  }
+
+  claim if succeeds { save_frame.calls.size * step == 360 }
+
   for number in 0..360 / step {
     save_frame("{folder}/loop", number, scope.frame(number * step).ppm())
   }

@@ -36,6 +36,9 @@ pub fn Picture.fill(edit self, left: Int, top: Int, width: Int, height: Int, col
 }
 
 pub fn Picture.ppm(self) -> List<u8> {
+  spec header = "P6\n{@side} {@side}\n255\n"
+  claim result == header.bytes + @pixels.flat_map(pixel => [pixel.red, pixel.green, pixel.blue])
+
   var file = copy "P6\n{@side} {@side}\n255\n".bytes
   file.reserve(3 * @pixels.size)
   for pixel in @pixels { file.extend([pixel.red, pixel.green, pixel.blue]) }

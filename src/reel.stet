@@ -18,6 +18,14 @@ pub data Shot {
 
 // The stage starts at 0°, and turns by one step from each shot to the next.
 pub fn shots(questions: [Question], step: Step, pause_frames: PauseFrames) -> List<Shot> {
+  // Each question has one pause, in their order, at the angle where its grain's size was checked.
+  claim result.filter(shot => shot.is_pause).size == questions.size
+  claim every question, shot in result.filter(shot => shot.is_pause) {
+    shot.question == question
+      and shot.angle == questions[question].pause
+      and shot.frame_count == pause_frames
+  }
+
   var all = List<Shot>(), angle: Angle = 0
   for question, asked in questions {
     for _ in 0..(asked.pause - angle).floor_mod(360) / step {
