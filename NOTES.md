@@ -33,4 +33,7 @@
 - The quiz's outline is drawn over the neighbors of its grain, even black ones, and never over the grain.
 - Column names ignore case, and blank rows are skipped. An unknown column, or a name that's listed
   twice, is refused.
-- A run that fails partway leaves its frames, and no key.txt. Delete the folder to try again.
+- A run that fails partway leaves its frames, the last of which may be cut short, and no key.txt.
+  Delete the folder to try again.
+- If a file with one of the lesson's names turns up in the folder during a run, it is kept, and the
+  run stops with 3.

@@ -11,8 +11,8 @@ import ./stage { Step }
 
 pub data FolderInUse {}
 
-// Makes the folder if it's missing. It has to be empty, so that nothing is overwritten, and no
-// frame of an earlier lesson ends up in this one.
+// Makes the folder if it's missing. It has to be empty, so that no frame of an earlier lesson ends
+// up in this one.
 pub fn reserve_folder(folder: Path) {
   io.make_folders(folder)
   if not io.list_names(folder).is_empty() { fail FolderInUse {} }
@@ -56,14 +56,14 @@ pub fn save_quiz(folder: Path, scope: Microscope, questions: [Question], shots: 
 // Call this last, so that a run that stops early leaves no key.txt.
 pub fn save_papers(folder: Path, scope: Microscope, questions: [Question]) {
   sheet = key.student_sheet(scope.slice.minerals, scope.slice.thickness, questions.size)
-  io.save("{folder}/quiz.txt", sheet)
+  io.save_new("{folder}/quiz.txt", sheet)
 
   counted = census.of(scope)
-  io.save("{folder}/key.svg", key_map.svg(scope, questions, counted))
-  io.save("{folder}/key.txt", key.text(scope, questions, counted))
+  io.save_new("{folder}/key.svg", key_map.svg(scope, questions, counted))
+  io.save_new("{folder}/key.txt", key.text(scope, questions, counted))
 }
 
 // Frames aren't synced, since there are hundreds, and they can be made again.
 fn save_frame(folder: Path, number: Int, ppm: [u8]) {
-  io.save("{folder}/{number.zero_pad(5)}.ppm", ppm, durable: false)
+  io.create_new("{folder}/{number.zero_pad(5)}.ppm", none).add(ppm)
 }

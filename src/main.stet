@@ -2,6 +2,7 @@
 //
 // Reads a table of minerals, grows a rock from it, and saves a lesson about a slice of that rock.
 import cli
+import file_details
 import io
 import random
 import system
@@ -27,6 +28,17 @@ data Options {
 }
 
 Options is cli.Cli { table_file as "MINERALS", out as "-o --out FOLDER" }
+
+// No file is ever overwritten or removed. Each of these calls only reads, or makes something new,
+// apart from `add`, which writes to a file that one of them has opened.
+claim never uses files except [
+  files.read,
+  io.make_folders,
+  file_details.make_folder,
+  io.save_new,
+  io.create_new,
+  io.File.add,
+]
 
 fn make_lesson(options: Options, rock: [Mineral]) {
   folder = options.out.path()

@@ -240,6 +240,35 @@ test "a folder that has files is left alone" with scenarios {
   })
 }
 
+test "a run that fails at any point says so, and leaves no key without its lesson" with scenarios {
+  with_tool(() => {
+    tiny = "rock.csv --size 200 --step 30 --questions 1 --pause 1"
+    expect run_command("{tiny} -o whole").exit_code == 0
+    change = each(0..80)
+    scenarios.main_host().edit_disk(disk => {
+      expect disk.changes_tried <= 80  // So each of a run's changes has its turn to fail.
+      disk.failing_changes = [change]
+    })
+
+    result = run_command("{tiny} -o out")
+    if result.exit_code != 0 {
+      expect result.exit_code == 3 and result.stdout == ""
+      expect result.stderr.contains("the lesson is incomplete")
+    }
+
+    if result.exit_code == 0 or read_file_bytes("out/key.txt") is not none {
+      var names: List<Text> = ["key.txt", "key.svg", "quiz.txt"]
+      for number in 0..12 {
+        names += ["loop/{number.zero_pad(5)}.ppm", "quiz/{number.zero_pad(5)}.ppm"]
+      }
+
+      for name in names {
+        expect read_file_bytes("out/{name}") == read_file_bytes("whole/{name}")
+      }
+    }
+  })
+}
+
 test "of two runs into one folder, just one makes its lesson" with scenarios {
   with_tool(() => {
     first = start_command("{small} -o out")
