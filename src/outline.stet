@@ -66,15 +66,6 @@ pub fn gaps(shown: [u32?], side: PictureSide, grain: u32) -> List<Gap?> {
 
   var shortest: List<Gap?> = List.filled(shown.size, none)
   for pixel in 0..shown.size {
-    invariant shortest.size == shown.size
-    invariant every at, found in shortest {
-      if found is some(gap) { leads_to_edge(shown, side, grain, at, gap) }
-    }
-
-    invariant every done in 0..pixel {
-      if is_edge(shown, side, grain, done) { is_covered(shortest, side, done) }
-    }
-
     if is_edge(shown, side, grain, pixel) { cover(edit shortest, side, pixel) }
   }
 
@@ -99,9 +90,6 @@ pub proof fn closes_in(
   require if is_edge(shown, side, grain, inside) { is_covered(found, side, inside) }
 
   claim is_within(found, pixel, 1)
-
-  prove is_edge(shown, side, grain, inside)
-  prove is_within(found, inside + down * side + right, right * right + down * down)
 }
 
 // Each gap is as it was, or is now a shorter one that leads to `center`.
@@ -121,23 +109,11 @@ fn cover(edit shortest: [Gap?], side: PictureSide, center: Int) {
   claim is_covered(shortest, side, center)
 
   for down in -reach(side)..reach(side) + 1 {
-    invariant is_shortened(old shortest, shortest, side, center)
-    invariant every y in -reach(side)..down {
-      every x in -reach(side)..=reach(side) {
-        is_within(shortest, center + y * side + x, x * x + y * y)
-      }
-    }
-
     for right in -reach(side)..reach(side) + 1 {
-      invariant is_shortened(old shortest, shortest, side, center)
       invariant every y in -reach(side)..down {
         every x in -reach(side)..=reach(side) {
           is_within(shortest, center + y * side + x, x * x + y * y)
         }
-      }
-
-      invariant every x in -reach(side)..right {
-        is_within(shortest, center + down * side + x, x * x + down * down)
       }
 
       gap = Gap { right, down }

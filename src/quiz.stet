@@ -59,8 +59,6 @@ pub fn choose(
 
     rng.shuffle(edit untried)
     for edit grains in untried {
-      invariant every question in questions { is_large_enough(scope, question) }
-
       if questions.size == wanted { break }
       from = questions.last()?.pause else 0
       if next_question(scope, directions, edit grains, from, step) is some(question) {

@@ -145,12 +145,6 @@ fn gaps_to(scope: Microscope, angle: Angle, grain: u32, shown: [u32?]) -> List<G
   }
 
   prove every pixel in 0..shown.size {
-    if gaps[pixel] is some(gap) {
-      shows(scope, angle, grain, pixel - gap.down * side - gap.right)
-    }
-  }
-
-  prove every pixel in 0..shown.size {
     if shown[pixel] != grain and touches(scope, angle, grain, pixel) {
       outline.is_within(gaps, pixel, 1)
     }
@@ -208,8 +202,6 @@ fn outlined(behind: Rgb, side: PictureSide, squared_gap: Int) -> Rgb {
 
   width = F64(max(side / 240, 1))
   gap = F64(squared_gap).sqrt()
-  prove width >= 1.0
-  prove if 0 <= squared_gap <= 1 { 0.0 <= gap <= 1.1 }
   prove if 0 <= squared_gap <= 1 { width + 1.3 - gap >= 1.0 }
   behind.mixed(picture.black, width + 2.5 - gap).mixed(dial.highlight, width + 1.3 - gap)
 }
@@ -245,8 +237,6 @@ pub proof fn repeats_every_quarter_turn(
       every x in 0..side { outline.is_turned_at(first, second, side, x, y) }
     } by {
       microscope.grains_turn(scope, shot.angle, x, y)
-      stage.is_in_picture(side, x, y)
-      stage.is_in_picture(side, side - 1 - y, x)
     }
 
     outline.gaps_turn(first, second, side, questions[shot.question].grain, column, row)

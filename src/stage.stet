@@ -45,12 +45,9 @@ pub proof fn field_has_margin(side: PictureSide, column: Int, row: Int) {
     margin <= column < side - margin and margin <= row < side - margin
   }
 
-  spec width = field_width(side)
   spec x = centered(side, column)
   spec y = centered(side, row)
   prove x * x >= 0 and y * y >= 0
-  within_square_root(x, width)
-  within_square_root(y, width)
 }
 
 // A column and a row make one of the picture's pixels, and can be worked out from it again.
@@ -59,10 +56,6 @@ pub proof fn is_in_picture(side: PictureSide, column: Int, row: Int) {
 
   spec pixel = row * side + column
   claim 0 <= pixel < side * side and pixel % side == column and pixel / side == row
-}
-
-proof fn within_square_root(n: Int, limit: Size) {
-  claim if n * n <= limit * limit { -limit <= n <= limit }
 }
 
 // Returns the index of the cell that a pixel shows, or none if the pixel is outside the field.

@@ -36,29 +36,21 @@ pub proof fn gaps_turn(
     second[moved]?.squared() == first[pixel]?.squared()
   }
 
-  stage.is_in_picture(side, column, row)
-  stage.is_in_picture(side, side - 1 - row, column)
   if gaps(before, side, grain) returns first and gaps(after, side, grain) returns second {
+    // Each picture's gap, once it's turned, leads to the edge in the other too. So neither is
+    // shorter.
     if first[pixel] is some(gap) {
       spec x = column - gap.right
       spec y = row - gap.down
-      prove leads_to_edge(before, side, grain, pixel, gap)
       edge_turns(before, after, side, grain, x, y)
-      prove is_edge(before, side, grain, y * side + x)
-      prove is_covered(second, side, x * side + side - 1 - y)
       covers(second, side, x * side + side - 1 - y, -gap.down, gap.right)
-      prove is_within(second, moved, gap.squared())
     }
 
     if second[moved] is some(gap) {
       spec x = column - gap.down
       spec y = row + gap.right
-      prove leads_to_edge(after, side, grain, moved, gap)
       edge_turns(before, after, side, grain, x, y)
-      prove is_edge(after, side, grain, x * side + side - 1 - y)
-      prove is_covered(first, side, y * side + x)
       covers(first, side, y * side + x, gap.down, -gap.right)
-      prove is_within(first, pixel, gap.squared())
     }
   }
 }
@@ -83,13 +75,10 @@ proof fn edge_turns(
   claim is_edge(after, side, grain, column * side + side - 1 - row)
     == is_edge(before, side, grain, row * side + column)
 
-  stage.is_in_picture(side, column, row - 1)
-  stage.is_in_picture(side, column, row + 1)
-  stage.is_in_picture(side, side - 1 - row, column - 1)
-  stage.is_in_picture(side, side - 1 - row, column + 1)
+  // The pixel and its four neighbors turn together.
   prove is_turned_at(before, after, side, column, row)
-  prove is_turned_at(before, after, side, column - 1, row)
-  prove is_turned_at(before, after, side, column + 1, row)
-  prove is_turned_at(before, after, side, column, row - 1)
-  prove is_turned_at(before, after, side, column, row + 1)
+    and is_turned_at(before, after, side, column - 1, row)
+    and is_turned_at(before, after, side, column + 1, row)
+    and is_turned_at(before, after, side, column, row - 1)
+    and is_turned_at(before, after, side, column, row + 1)
 }
