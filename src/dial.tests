@@ -36,3 +36,12 @@ test "the 1 mm bar is a quarter as long as the field of view is wide" {
   // A millimeter of rock is as long as the bar. A cell is half a pixel.
   expect stage.cells_per_mm(side).is_near(2.0 * F64(viewer.scale_bar_length(page)), 2.0)
 }
+
+test "the ring has a tick every 10°, which turns with the stage" {
+  angle: Angle = each(0, 23)
+  page = draw(601, angle, "")
+  for bearing in 0..360 by 5 {
+    (column, row) = viewer.turned(601, (300, 10), bearing + angle)
+    expect (page.pixels[row * 601 + column] != metal) == (bearing % 10 == 0)
+  }
+}

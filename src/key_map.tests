@@ -1,5 +1,6 @@
 import random
 import ./minerals { Mineral }
+import ./papers
 import ./samples { albite, garnet, olivine, scope_of }
 
 test "each mineral's area on the map is its count" {
@@ -25,4 +26,17 @@ test "each number is on its grain" {
 test "a name can't add markup" {
   scope = scope_of([Mineral { ..garnet, name: "<b>&" }])
   expect svg(scope, [], census.of(scope)).contains(">&lt;b&gt;&amp;: 100.0%</text>")
+}
+
+test "the map shows each pixel's mineral and the grains' boundaries, however long its legend is" {
+  listed = List.filled_by(each(2, 25), index => Mineral { ..olivine, name: "Mineral {index}" })
+  scope = scope_of(listed)
+  map = svg(scope, [], census.of(scope))
+  (mapped, lines) = (papers.mapped_minerals(map), papers.boundaries(map))
+  for pixel in 0..200 * 199 {
+    place = (pixel % 200, pixel / 200)
+    expect mapped.get(place) == scope.mineral_at(0, pixel).map(index => "Mineral {index}")
+    expect lines.has(place)
+      == [1, 200].any(step => scope.grain_at(0, pixel + step) != scope.grain_at(0, pixel))
+  }
 }

@@ -128,7 +128,7 @@ test "each pause outlines the grain that has its number on the map, and the key 
     (answers, mapped) = (papers.answers(saved_text("key.txt")), papers.mapped_minerals(map))
     expect answers.size == 6 and pauses.size == 6
     for index, answer in answers {
-      badge = papers.badge(map, answer.number, 200)
+      badge = papers.badge(map, answer.number)
       expect mapped.get(badge) == answer.mineral
 
       inside = viewer.outlined_with(pauses[index], viewer.turned(200, badge, answer.pause)) else []
@@ -200,6 +200,18 @@ test "a rock of specks gets its loop, an empty quiz and a warning" with scenario
     expect read_file_bytes("out/loop/00011.ppm") is not none
     expect saved_text("key.txt").contains("No grain was clear enough to ask about.")
     expect not saved_text("quiz.txt").contains("Grain")
+  })
+}
+
+test "a quiz that's cut short has a warning, and papers for the questions that it has"
+    with scenarios {
+  with_tool(() => {
+    scenarios.write_file("rock.csv", "name,proportion,order,birefringence,grain_mm\nA,1,1,0,4")
+    result = run_command("{small} -o out")
+    expect result.exit_code == 0 and result.stdout.contains("The quiz has 1 question in")
+    expect result.stderr.contains("too few grains are clear enough for 2 questions")
+    expect papers.answers(saved_text("key.txt")).size == 1
+    expect saved_text("quiz.txt").count(": ____") == 1
   })
 }
 

@@ -23,25 +23,45 @@ pub fn answers(key: Str) -> List<Answer> {
   })
 }
 
-// Returns the column and row of the picture that have this number on the map, which is 600 wide.
-pub fn badge(svg: Str, label: Int, side: Int) -> (Int, Int) {
+fn attribute(tag: Str, name: Str) -> Int { number(between(tag, " {name}='", "'")) }
+
+// Returns the column and row of the picture that have this number on the map.
+pub fn badge(svg: Str, label: Int) -> (Int, Int) {
   [line] = svg.lines()
       .filter(line => line.starts_with("<circle") and line.ends_with(">{label}</text>"))
     else panic("expected one badge for each number")
-  (number(between(line, "cx='", "'")) * side / 600, number(between(line, "cy='", "'")) * side / 600)
+  (x, y) = (attribute(line, "cx"), attribute(line, "cy"))
+  expect attribute(line, "x") == x and (attribute(line, "y") - y).abs() < attribute(line, "r")
+
+  // The map is a picture of its own, which is scaled to fit the page.
+  map = between(svg, "\n<svg", ">")
+  side = number(between(map, "viewBox='0 0 ", " "))
+  (x * side / attribute(map, "width"), y * side / attribute(map, "height"))
+}
+
+fn places(path: Str) -> List<(Int, Int)> {
+  path.split('z').filter(run => not run.is_empty()).flat_map(run => {
+    (left, row) = (number(between(run, "M", " ")), number(between(run, " ", "h")))
+    List.filled_by(number(between(run, "h", "v")), right => (left + right, row))
+  })
 }
 
 // Returns the mineral that the legend gives for the color of each column and row on the map.
 pub fn mapped_minerals(svg: Str) -> Map<(Int, Int), Text> {
   var minerals = Map<(Int, Int), Text>()
+  page_height = number(between(svg, "viewBox='", "'").cut_last(' ').1 else "")
   for entry in svg.lines().filter(line => line.starts_with("<rect x=")) {
-    name = between(between(entry, "<text", "</text>"), ">", ":")
+    label = between(entry, "<text", "</text>")
+    top = attribute(entry, "y")
+    expect top < attribute(label, "y") <= top + attribute(entry, "height") <= page_height
+
     path = between(svg, "<path fill='{between(entry, "fill='", "'")}' d='", "'")
-    for run in path.split('z').filter(run => not run.is_empty()) {
-      (left, row) = (number(between(run, "M", " ")), number(between(run, " ", "h")))
-      for column in left..left + number(between(run, "h", "v")) { minerals[(column, row)] = name }
-    }
+    for place in places(path) { minerals[place] = between(label, ">", ":") }
   }
 
   minerals
+}
+
+pub fn boundaries(svg: Str) -> Set<(Int, Int)> {
+  Set.of(places(between(between(svg, "<path fill='black'", "/>"), " d='", "'")))
 }

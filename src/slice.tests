@@ -111,3 +111,22 @@ test "grains are cut at every tilt, as if their optic axes pointed anywhere" {
     expect (F64(grains.count(grain => grain.cut < most)) / F64(grains.size)).is_near(part, 0.04)
   }
 }
+
+test "in a rock of several minerals, each grain has its own mineral's twins" {
+  plain = Mineral { name: "plain", proportion: 1, order: 1, birefringence: 0.02, grain_mm: 1 }
+  listed = [plain, Mineral { ..plain, twins: :simple }, Mineral { ..plain, twins: :striped }]
+  var rng = random.new(each(0..3))
+  rock = growth.grow(edit rng, listed, 240, 60.0)
+  slice = cut(edit rng, listed, rock, 30)
+
+  // Stripes have many more cells where host and twin meet than two halves do.
+  var meeting = [0; 3]
+  for cell in slice.cells.filter_map(cell => cell) {
+    if 0 < cell.twin_part < 255 { meeting[slice.grains[cell.grain].mineral] += 1 }
+  }
+
+  expect meeting[0] == 0 and 0 < 3 * meeting[1] < meeting[2]
+  for grain in slice.grains {
+    expect (grain.host_direction == grain.twin_direction) == (grain.mineral == 0)
+  }
+}
