@@ -1,6 +1,10 @@
 import random
 import system { FakeDisk }
+import ./light
+import ./minerals { Birefringence, GrainSize, Mineral, Shape, Twins }
+import ./papers
 import ./samples { garnet, olivine, scope_of }
+import ./viewer
 
 with Fs, Disk, FileInfo, FileControl = FakeDisk.new()
 
@@ -19,4 +23,68 @@ test "a file that's put in the folder during the run is left alone" {
   Fs.files["out/{name}"] = copy "mine".bytes
   expect save_all("out") fails io.Error { reason: :exists, .. }
   expect Fs.files["out/{name}"] == "mine".bytes
+}
+
+type Order = Int where 0 <= it <= 2
+type SmallSide = Int where 200 <= it <= 230
+
+data Recipe {
+  proportion: u8,
+  order: Order,
+  birefringence: Birefringence,
+  twins: Twins,
+  shape: Shape,
+  grain_mm: GrainSize,
+}
+
+type Recipes = List<Recipe> where 1 <= it.size <= 6
+
+test "any table makes a lesson whose key fits its rock" (
+  seed: Int,
+  recipes: Recipes,
+  side: SmallSide,
+  thickness: light.Thickness,
+  step: Step,
+) {
+  set_time_limit(120s)
+  whole = recipes.sum(recipe => Int(recipe.proportion))
+  if whole == 0 { return }  // Such a table is refused.
+  listed = List.filled_by(recipes.size, index => {
+    Recipe { proportion, order, birefringence, twins, shape, grain_mm } = recipes[index]
+    Mineral {
+      name: "M{index}",
+      proportion: F64(proportion),
+      order,
+      birefringence,
+      twins,
+      shape,
+      grain_mm,
+    }
+  })
+
+  var rng = random.new(seed)
+  scope = microscope.prepare(edit rng, listed, side, thickness)
+  questions = quiz.choose(edit rng, scope, step, 3)
+  reserve_folder("out")
+  save_papers("out", scope, questions)
+
+  // The slice's rim, which is out of view, is 2.2% of it.
+  map = io.read_text("out/key.svg")
+  mapped = papers.mapped_minerals(map)
+  for mineral in listed {
+    share = F64(mapped.count((_, name) => name == mineral.name)) / F64(mapped.size)
+    expect share.is_near(mineral.proportion / F64(whole), 0.025)
+  }
+
+  if questions.is_empty() { return }
+  answers = papers.answers(io.read_text("out/key.txt"))
+  for shot in reel.shots(questions, step, 1).filter(shot => shot.is_pause) {
+    answer = answers[shot.question]
+    badge = papers.badge(map, answer.number)
+    expect mapped.get(badge) == answer.mineral and answer.pause == shot.angle
+
+    marked = reel.draw(scope, questions, shot)
+    inside = viewer.outlined_with(marked, viewer.turned(side, badge, shot.angle)) else []
+    expect inside.size >= 113  // A circle that's 12 wide.
+  }
 }
