@@ -7,6 +7,8 @@
   mean that a circle 1/30 as wide as the picture, and at least 12 pixels wide, fits inside the grain.
 - **Which pixels does the key count?** Those of the round field of view in the loop's first frame.
 - **How does a set of frames pause?** The quiz repeats a frame, so any player will pause there.
+- **May the quiz's outline cover a mineral that "stays black"?** I took it to be a mark on the picture.
+  It's drawn over the neighbors of its grain, even black ones, and never over the grain.
 
 ## Rules that must always hold
 1. Every grain looks exactly the same after a quarter turn, so the loop has no jump.
@@ -30,7 +32,6 @@
 - The quiz asks about one grain of each mineral, in a random order, before it repeats a mineral. It
   never repeats a grain, and skips one that shows less than 60% of its mineral's birefringence.
 - On a twinned grain, the quiz pauses where the set of layers that covers more of it is brightest.
-- The quiz's outline is drawn over the neighbors of its grain, even black ones, and never over the grain.
 - Column names ignore case, and blank rows are skipped. An unknown column, or a name that's listed
   twice, is refused.
 - A run that fails partway leaves its frames, the last of which may be cut short, and no key.txt.

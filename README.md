@@ -51,17 +51,46 @@ It's a CSV file, as a spreadsheet saves. Only the first four columns are needed.
 It exits with 2 for a bad table or option or a folder that isn't empty, and with 3 if it can't save.
 
 ## What's proved, and what's tested
-These are proved for every slice, size and angle. They're about the pictures that are drawn, before
-the quiz adds its outline and dimming:
+These are proved for every slice, size and angle, whenever the program doesn't panic.
+
+In the loop's pictures:
 - After a quarter turn, the field of view is the same picture turned by a quarter, pixel for pixel.
 - Every pixel of a mineral whose birefringence is 0 is pure black.
 - Each mineral's count is the number of pixels that show it at 0°. Each pixel of the view is counted once,
-  and a share is the nearest tenth of a percent.
+  and a share is the nearest tenth of a percent. Printing them in the key is only tested.
+- A grain's retardation is its mineral's birefringence times the thickness and the part that its tilt
+  shows, to the nearest nanometer, and its tint is worked out from that same retardation. That the tint
+  is the right color, and reaches the pixels, is only tested.
 
-Every quiz grain is checked, on each run, to hold a circle that's at least 12 pixels and 1/30 of the
-picture wide where the stage pauses. It's proved that no grain is chosen without passing that check.
+In the quiz's pictures, with their outline and dimming:
+- The field of view repeats after a quarter turn in the same way, for the same question and dimming.
+- The grain that's asked about looks exactly as it does in the loop, and every pixel that's above, below
+  or beside it is the outline's yellow.
+- The outline reaches no more than 3 pixels plus 1/240 of the picture across or down from that grain.
+  Beyond it, the view is the loop's, dimmed to between 40% and 50% in a pause.
+- A mineral whose birefringence is 0 is pure black, except within that reach of another grain that's
+  being asked about.
 
-The rest is only tested: reading the table, growing the grains in their order and proportions with no
-gaps, the colors (against named points of the Michel-Lévy chart), that other grains do light up, that
-the quiz finds enough grains, its outlines and pauses, that the key names the outlined grain's
-mineral, and writing the pictures and numbers into files. That the program never panics isn't proved.
+In the quiz's plan, each question has one pause, in order, of the length that you asked for. Every quiz
+grain is checked, on each run, to hold a circle that's at least 12 pixels and 1/30 of the picture wide at
+the angle of its pause. It's proved that no grain is chosen without passing that check. That the quiz
+finds enough grains, and saves its frames by that plan, is only tested.
+
+In the files, each of the loop's frames is the picture at its number times the step, and a PPM has exactly
+its picture's pixels. The compiler checks that the program only reads files and makes new ones, so it can't
+replace or remove one of yours. (A disk that has no way to claim a name in one step could still lose a file
+that appears at the very moment of a save.)
+
+The rest is only tested:
+- Reading the table, and growing the grains in their order, shapes and proportions, with their twins.
+  That no gap is in view is also checked at each pixel that's drawn.
+- The colors, against named points of the Michel-Lévy chart, the published CIE observer and the plain
+  formula for each pixel, but not against photographs.
+- That a pause lights its grain, and that the dial's angle, ticks, caption and scale bar are right.
+- That the saved files agree. The tests read them as a student would: a frame's number and angle are the
+  key's, and its outline is around the grain that has that number on the map. That grain has the key's
+  mineral and the color of the key's retardation, and the sheet has the same thickness and questions.
+- That a run whose disk fails says so, and leaves no key without its frames. Frames aren't synced, so a
+  power cut soon after a run can damage them.
+
+That the program never panics isn't proved.
