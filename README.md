@@ -67,7 +67,7 @@ In the quiz's pictures, with their outline and dimming:
 - The grain that's asked about looks exactly as it does in the loop, and every pixel that's above, below
   or beside it is the outline's yellow.
 - The outline reaches no more than 3 pixels plus 1/240 of the picture across or down from that grain.
-  Beyond it, the view is the loop's, dimmed to between 40% and 50% in a pause.
+  Beyond it, the view is the loop's, dimmed to about 40% to 50% in a pause.
 - A mineral whose birefringence is 0 is pure black, except within that reach of another grain that's
   being asked about.
 
@@ -76,12 +76,13 @@ grain is checked, on each run, to hold a circle that's at least 12 pixels and 1/
 the angle of its pause. It's proved that no grain is chosen without passing that check. That the quiz
 finds enough grains, and saves its frames by that plan, is only tested.
 
-In the files, each of the loop's frames is the picture at its number times the step, and a PPM has exactly
+Each frame that the loop sends to be saved is the picture at its number times the step, and a PPM has exactly
 its picture's pixels. The compiler checks that the program only reads files and makes new ones, so it can't
 replace or remove one of yours. (A disk that has no way to claim a name in one step could still lose a file
 that appears at the very moment of a save.)
 
 The rest is only tested:
+- Passing your options on, and naming and writing the files.
 - Reading the table, and growing the grains in their order, shapes and proportions, with their twins.
   That no gap is in view is also checked at each pixel that's drawn.
 - The colors, against named points of the Michel-Lévy chart, the published CIE observer and the plain

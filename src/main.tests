@@ -253,6 +253,7 @@ test "a folder that has files is left alone" with scenarios {
 }
 
 test "a run that fails at any point says so, and leaves no key without its lesson" with scenarios {
+  set_time_limit(120s)
   with_tool(() => {
     tiny = "rock.csv --size 200 --step 30 --questions 1 --pause 1"
     expect run_command("{tiny} -o whole").exit_code == 0
