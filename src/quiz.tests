@@ -122,3 +122,25 @@ test "the minerals aren't asked about in an order that a student could guess" {
 
   expect orders.size == 6
 }
+
+test "orthoclase whose twin can't be seen, and so looks like quartz, isn't asked about" {
+  granite = minerals.parse("""
+    name,proportion,order,birefringence,twins,shape,grain_mm
+    Garnet,4,1,0,none,blocky,0.3
+    Hornblende,12,2,0.023,simple,blocky,0.3
+    Muscovite,14,2,0.04,none,lath,0.25
+    Plagioclase,26,3,0.009,striped,blocky,0.45
+    Orthoclase,16,4,0.007,simple,blocky,0.45
+    Quartz,28,4,0.009,none,irregular,0.3
+    """)
+  var rng = random.new(6)
+  scope = microscope.prepare(edit rng, granite, 600, 30)
+  [question] = choose(edit rng, scope, 5, 5).filter(asked => mineral_of(scope, asked) == 4)
+    else panic("one question is about orthoclase")
+  cells = List
+    .filled_by(600 * 600, pixel => scope.cell_at(question.pause, pixel))
+    .filter_map(cell => cell)
+    .filter(cell => cell.grain == question.grain and cell.clarity > 127)
+  expect cells.count(cell => cell.twin_part == 0) > 0
+  expect cells.count(cell => cell.twin_part == 255) > 0
+}
