@@ -1,7 +1,9 @@
 import random
-import ./picture
+import ./picture { Rgb }
 import ./reel
-import ./minerals { Mineral }
+import ./stage { Angle }
+import ./viewer
+import ./minerals { Mineral, Shape }
 import ./samples { albite, garnet, olivine, scope_of }
 
 test "the key gives the counted shares, beside the table's" {
@@ -48,6 +50,45 @@ test "a grain is black at the angle that the key gives" {
     angle = dark_angles(grain).trim_suffix("°").to_int() else panic("it has no twin")
     for pixel, color in scope.frame(angle).pixels {
       if scope.grain_at(angle, pixel) == u32(index) { expect color == picture.black }
+    }
+  }
+}
+
+fn glow(color: Rgb) -> Int { Int(color.red) + color.green + color.blue }
+
+// Counts the grain's pixels that are plainly darker than they'll be after an eighth of a turn.
+fn dark_area(scope: Microscope, grain: u32, angle: Angle) -> Int {
+  (now, later) = (scope.frame(angle), scope.frame(angle + 45))
+  var area = 0
+  for pixel, color in now.pixels {
+    if scope.grain_at(angle, pixel) != grain { continue }
+    (column, row) = viewer.turned(scope.side, (pixel % scope.side, pixel / scope.side), 45)
+    moved = row * scope.side + column
+    if scope.grain_at(angle + 45, moved) == grain
+        and 4 * glow(color) + 100 < glow(later.pixels[moved]) {
+      area += 1
+    }
+  }
+
+  area
+}
+
+test "a student can see some of each quiz grain go dark at each angle that the key gives" (
+  seed: u32,
+  twins: minerals.Twins,
+  shape: Shape,
+  is_coarse: Bool,
+) {
+  set_time_limit(120s)
+
+  // The last mineral to crystallize is hemmed in, so some of its grains are lopsided.
+  late = Mineral { ..albite, twins, shape, grain_mm: if is_coarse { 1.5 } else { 0.5 } }
+  scope = scope_of([garnet, olivine, late], seed)
+  var rng = random.new(seed)
+  for question in quiz.choose(edit rng, scope, 30, 99) {
+    for word in dark_angles(scope.slice.grains[question.grain]).replace("°", " ").words() {
+      angle = word.to_int() else continue
+      expect dark_area(scope, question.grain, angle) >= 9  // A patch that's 3 wide.
     }
   }
 }
