@@ -31,6 +31,8 @@
 - A pixel on a dark boundary line counts for the grain that it's in.
 - The quiz asks about one grain of each mineral, in a random order, before it repeats a mineral. It
   never repeats a grain, and skips one that shows less than 60% of its mineral's birefringence.
+- The quiz also skips a twinned grain unless each of its sets of layers plainly covers about a third
+  of the smallest circle that counts as clear: 100 pixels at the usual size.
 - On a twinned grain, the quiz pauses where the set of layers that covers more of it is brightest.
 - Column names ignore case, and blank rows are skipped. An unknown column, or a name that's listed
   twice, is refused.

@@ -84,7 +84,8 @@ fn candidates_by_mineral(edit rng: random.Rng, scope: Microscope) -> List<List<u
   candidates
 }
 
-// Takes grains from the list until it finds one that's large enough.
+// Takes grains from the list until it finds one that's large enough, and shows any twins that it
+// has.
 fn next_question(
   scope: Microscope,
   directions: [Int],
@@ -98,7 +99,7 @@ fn next_question(
     pause = pause_after(from, directions[index], step)
     (column, row) = stage.pixel_over(scope.side, pause, scope.slice.grains[index].core)
     question = Question { grain: index, pause, column, row }
-    if has_room(scope, question) { return question }
+    if has_room(scope, question) and not hides_its_twins(scope, question) { return question }
   }
 
   none
@@ -126,4 +127,22 @@ fn has_room(scope: Microscope, question: Question) -> Bool {
   }
 
   true
+}
+
+// A grain that was hemmed in can be nearly all host or all twin, and then it looks like a mineral
+// that has no twins. Each set of layers has to cover about a third of the clear circle's area, not
+// counting pixels that are blurred or on a dark boundary.
+fn hides_its_twins(scope: Microscope, question: Question) -> Bool {
+  grain = scope.slice.grains[question.grain]
+  if grain.host_direction == grain.twin_direction or grain.retardation == 0 { return false }
+
+  var host = 0, twin = 0
+  for pixel in 0..scope.side * scope.side {
+    cell = scope.cell_at(question.pause, pixel) else continue
+    if cell.grain != question.grain or cell.clarity < 128 { continue }
+    if cell.twin_part == 0 { host += 1 }
+    if cell.twin_part == 255 { twin += 1 }
+  }
+
+  min(host, twin) < clear_radius(scope.side).pow(2)
 }
