@@ -70,13 +70,14 @@ fn saved_text(name: Str) -> Text {
   scenarios.read_file("out/{name}") else panic("it wasn't saved")
 }
 
-fn saved_frames(folder: Str) -> List<Picture> {
-  var frames = List<Picture>()
-  while read_file_bytes("out/{folder}/{frames.size.zero_pad(5)}.ppm") is some(file) {
-    frames.push(viewer.from_ppm(file, 200))
-  }
+fn saved_files(folder: Str) -> List<List<u8>> {
+  var files = List<List<u8>>()
+  while read_file_bytes("{folder}/{files.size.zero_pad(5)}.ppm") is some(file) { files.push(file) }
+  files
+}
 
-  frames
+fn saved_frames(folder: Str) -> List<Picture> {
+  saved_files("out/{folder}").map(file => viewer.from_ppm(file, 200))
 }
 
 fn saved_pauses() -> List<Picture> {
@@ -279,6 +280,17 @@ test "a run that fails at any point says so, and leaves no key without its lesso
         expect read_file_bytes("out/{name}") == read_file_bytes("whole/{name}")
       }
     }
+  })
+}
+
+test "a finished lesson keeps its frames through a power cut" with scenarios {
+  with_tool(() => {
+    expect run_command("{small} -o out").exit_code == 0
+    (loop_frames, quiz_frames) = (saved_files("out/loop"), saved_files("out/quiz"))
+    scenarios.power_loss()
+    expect read_file_bytes("out/key.txt") is not none
+    expect saved_files("out/loop").map(file => file.size) == loop_frames.map(file => file.size)
+    expect saved_files("out/quiz").map(file => file.size) == quiz_frames.map(file => file.size)
   })
 }
 
