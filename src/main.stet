@@ -41,6 +41,11 @@ claim never uses files except [
 ]
 
 fn make_lesson(options: Options, rock: [Mineral]) {
+  // The papers are saved only once the frames are on the disk, so no power cut leaves a key without
+  // its frames.
+  claim before lesson.save_papers(folder: saved_in) { io.sync_tree(saved_in) returned _ }
+  claim before io.File.add(_, _) { io.sync_tree never called }
+
   folder = options.out.path()
   lesson.reserve_folder(folder)
 
