@@ -77,7 +77,10 @@ the angle of its pause. It's proved that no grain is chosen without passing that
 finds enough grains, and saves its frames by that plan, is only tested.
 
 Each frame that the loop sends to be saved is the picture at its number times the step, and a PPM has exactly
-its picture's pixels. The compiler checks that the program only reads files and makes new ones, so it can't
+its picture's pixels. The sheet and the key are saved only after every frame has been synced to the disk, so
+a power cut can't leave a key without its frames.
+
+The compiler checks that the program only reads files and makes new ones, so it can't
 replace or remove one of yours. (A disk that has no way to claim a name in one step could still lose a file
 that appears at the very moment of a save.)
 
@@ -91,7 +94,6 @@ The rest is only tested:
 - That the saved files agree. The tests read them as a student would: a frame's number and angle are the
   key's, and its outline is around the grain that has that number on the map. That grain has the key's
   mineral and the color of the key's retardation, and the sheet has the same thickness and questions.
-- That a run whose disk fails says so, and leaves no key without its frames. Frames aren't synced, so a
-  power cut soon after a run can damage them.
+- That a run whose disk fails says so, and leaves no key without its frames.
 
 That the program never panics isn't proved.

@@ -63,7 +63,7 @@ pub fn save_papers(folder: Path, scope: Microscope, questions: [Question]) {
   io.save_new("{folder}/key.txt", key.text(scope, questions, counted))
 }
 
-// Frames aren't synced, since there are hundreds, and they can be made again.
+// This doesn't sync the frame, since it's much quicker to sync hundreds of them at once.
 fn save_frame(folder: Path, number: Int, ppm: [u8]) {
   io.create_new("{folder}/{number.zero_pad(5)}.ppm", none).add(ppm)
 }

@@ -29,8 +29,8 @@ data Options {
 
 Options is cli.Cli { table_file as "MINERALS", out as "-o --out FOLDER" }
 
-// No file is ever overwritten or removed. Each of these calls only reads, or makes something new,
-// apart from `add`, which writes to a file that one of them has opened.
+// No file is ever overwritten or removed. Each of these calls only reads, syncs or makes something
+// new, apart from `add`, which writes to a file that one of them has opened.
 claim never uses files except [
   files.read,
   io.make_folders,
@@ -38,6 +38,7 @@ claim never uses files except [
   io.save_new,
   io.create_new,
   io.File.add,
+  io.sync_tree,
 ]
 
 fn make_lesson(options: Options, rock: [Mineral]) {
@@ -56,6 +57,7 @@ fn make_lesson(options: Options, rock: [Mineral]) {
 
   loop_frames = lesson.save_loop(folder, scope, options.step)
   quiz_frames = lesson.save_quiz(folder, scope, questions, shots)
+  io.sync_tree(folder)
   lesson.save_papers(folder, scope, questions)
 
   Console.print("Grew {scope.slice.grains.size.with_noun("grain", "grains")}.")
