@@ -27,6 +27,16 @@ test "a spreadsheet's export is read, with its mark, capitals, spaces and blank 
   ]
 }
 
+test "a table with blank rows or columns around it is read" {
+  text = each(
+    ",,,\n{header}\nQuartz,30,2,0.009\n",
+    "{header}\nQuartz,30,2,0.009\n \n",
+    "{header},\nQuartz,30,2,0.009,\n",
+    ",,,,\n,{header}\n,Quartz,30,2,0.009\n",
+  )
+  expect refusal(text) == "accepted"
+}
+
 test "a table that can't make a rock is refused" {
   expect refusal("") == "the name column is missing"
   expect refusal("name,proportion,order\n") == "the birefringence column is missing"
