@@ -37,6 +37,46 @@ test "a table with blank rows or columns around it is read" {
   expect refusal(text) == "accepted"
 }
 
+type Place = Int where 0 <= it <= 9
+type Places = List<Place> where it.size <= 4
+
+// Returns a table of two minerals, with an empty column put in at each of these places.
+fn grid_with_gaps(places: Places) -> List<List<Text>> {
+  var grid = "{header},twins\nQuartz,30,2,0.009,\nAlbite,5,1,0.01,striped".lines()
+    .map(line => line.split(',').map(cell => copy cell))
+  for place in places {
+    for edit row in grid { row.insert(place % (row.size + 1), "") }
+  }
+
+  grid
+}
+
+test "blank rows and columns change nothing, wherever they are" (
+  columns: Places,
+  rows: List<(Place, Place)>,
+) {
+  (blank, mark, ending) = each(("", "", "\n"), (" ", "", "\n"), ("\"\"", "\u{feff}", "\r\n"))
+  var lines = grid_with_gaps(columns).map(row => row.join(","))
+  for (place, width) in rows {
+    lines.insert(place % (lines.size + 1), blank + ",{blank}".repeat(width))
+  }
+
+  text = mark + lines.join(ending)
+  expect parse(text) == parse(grid_with_gaps([]).map(row => row.join(",")).join("\n"))
+
+  // A message still gives the line that an editor shows.
+  line = (lines.find_where(found => found.contains("Albite")) else panic("it's listed")) + 1
+  expect refusal(text.replace("Albite", "Quartz")) == "line {line}: Quartz is listed twice"
+}
+
+test "a value in a column that has no name is refused, and not dropped" {
+  place: Place = each(0..=5)
+  var grid = grid_with_gaps([place])
+  grid[2][place] = "009"
+  expect refusal(grid.map(row => row.join(",")).join("\n"))
+    == "line 3: column {place + 1} has a value, but no name"
+}
+
 test "a table that can't make a rock is refused" {
   expect refusal("") == "the name column is missing"
   expect refusal("name,proportion,order\n") == "the birefringence column is missing"
