@@ -34,8 +34,8 @@
 - The quiz also skips a twinned grain unless each of its sets of layers plainly covers about a third
   of the smallest circle that counts as clear: 100 pixels at the usual size.
 - On a twinned grain, the quiz pauses where the set of layers that covers more of it is brightest.
-- Column names ignore case, and blank rows are skipped. An unknown column, or a name that's listed
-  twice, is refused.
+- Column names ignore case, and blank rows and columns are skipped. An unknown column, a value in a
+  column that has no name, or a mineral that's listed twice, is refused.
 - A run that fails partway leaves its frames, the last of which may be cut short, and no key.txt.
   Delete the folder to try again.
 - If a file with one of the lesson's names turns up in the folder during a run, it is kept, and the

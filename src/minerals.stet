@@ -72,14 +72,20 @@ pub fn parse(text: Str) -> List<Mineral> fails BadTable {
 }
 
 fn read_rows(text: Str) -> List<Mineral> {
-  var reader = csv.named_reader(text, ',')
+  cleared = clear_blank_rows(text)
+  var reader = csv.named_reader(cleared, ',')
   reader.rename_columns(name => name.trim().lower_ascii())
   check_columns(reader.names)
 
   var minerals = List<Mineral>(), names = Set<Text>()
   options = csv.RecordOptions { allow_missing: optional_columns, trim_cells: true }
   while reader.next() {
-    if reader.row.all(cell => cell.is_blank()) { continue }
+    for index, cell in reader.row {
+      if reader.names[index].is_blank() and not cell.is_blank() {
+        fail BadTable { message: "line {reader.line}: column {index + 1} has a value, but no name" }
+      }
+    }
+
     row = reader.decode<Row>(options)
     if row.name.chars.any(char => char.is_unsafe_to_print()) {
       fail BadTable { message: "line {reader.line}: the name has a control character" }
@@ -95,6 +101,19 @@ fn read_rows(text: Str) -> List<Mineral> {
   minerals
 }
 
+// Turns each row of blank cells into an empty line. The reader skips those wherever they are, even
+// above the header, and still counts them in its line numbers.
+fn clear_blank_rows(text: Str) -> Text {
+  var lines = text.lines(), reader = csv.reader(text, ',')
+  while reader.next() {
+    if reader.row.any(cell => not cell.is_blank()) { continue }
+    last_line = reader.line + reader.row.sum(cell => cell.count("\n"))
+    for line in reader.line..=last_line { lines[line - 1] = "" }
+  }
+
+  lines.join("\n")
+}
+
 // An unknown column is refused, since it may be a misspelling of an optional one.
 fn check_columns(columns: [Text]) {
   for column in required_columns {
@@ -102,6 +121,7 @@ fn check_columns(columns: [Text]) {
   }
 
   for column in columns {
+    if column.is_blank() { continue }
     if not required_columns.has(column) and not optional_columns.has(column) {
       fail BadTable { message: "unknown column \"{column}\"" }
     }

@@ -103,3 +103,12 @@ test "a damaged table is read or refused, and never panics" (position: u16, byte
   text[Int(position) % text.size] = byte
   _ = refusal(text.utf8_lossy())
 }
+
+test "any run of commas, quotes and line breaks is read or refused" (pieces: List<Place>) {
+  marks = [",", "\"", "\"\"", "\n", "\r\n", "\r", " ", "\u{feff}", "A,1,1,0", header]
+  _ = refusal(pieces.map(piece => marks[piece]).join(""))
+}
+
+test "a blank row may have line breaks in its cells" {
+  expect refusal("\"\n\",\"\r\n \"\n{header}\nA,1,1,0\nA,1,1,0") == "line 6: A is listed twice"
+}
