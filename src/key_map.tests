@@ -28,6 +28,15 @@ test "a name can't add markup" {
   expect svg(scope, [], census.of(scope)).contains(">&lt;b&gt;&amp;: 100.0%</text>")
 }
 
+test "the legend has room for a share after a name in wide characters" {
+  scope = scope_of([Mineral { ..garnet, name: "アルカリ長石（正長石）" }])
+  map = svg(scope, [], census.of(scope))
+  expect map.contains("font-size='17'") and map.contains("<text x='640'")
+
+  // Each of the 11 is as wide as the font is high, and ": 100.0%" takes over 4 times that.
+  expect papers.page_width(map) >= 640 + (11 + 4) * 17
+}
+
 test "the map shows each pixel's mineral and the grains' boundaries, however long its legend is" {
   listed = List.filled_by(each(2, 25), index => Mineral { ..olivine, name: "Mineral {index}" })
   scope = scope_of(listed)

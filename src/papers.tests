@@ -46,6 +46,8 @@ fn places(path: Str) -> List<(Int, Int)> {
   })
 }
 
+pub fn page_width(svg: Str) -> Int { number(between(svg, "viewBox='0 0 ", " ")) }
+
 // Returns the mineral that the legend gives for the color of each column and row on the map.
 pub fn mapped_minerals(svg: Str) -> Map<(Int, Int), Text> {
   var minerals = Map<(Int, Int), Text>()
