@@ -1,6 +1,7 @@
 // The key's picture: the pixels that were counted, colored by mineral, with the quiz's numbers.
 import colors
 import markup
+import unicode
 import ./census { Census }
 import ./crystal
 import ./key
@@ -19,7 +20,7 @@ pub fn svg(scope: Microscope, questions: [Question], census: Census) -> Text {
     color = mineral_color(index)
     label = "{minerals[index].name}: {key.percent(census.share(index))}"
     top = 70 + line_height * index
-    longest = max(longest, label.char_count())
+    longest = max(longest, unicode.display_width(label))
     areas.push("<path fill='{color}' d='{path}'><title>{label}</title></path>\n")
     legend.push(
       "<rect x='610' y='{top}' width='20' height='20' fill='{color}'/><text x='640' y='{top + 16}'>{label}</text>\n"
