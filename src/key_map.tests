@@ -28,6 +28,13 @@ test "a name can't add markup" {
   expect svg(scope, [], census.of(scope)).contains(">&lt;b&gt;&amp;: 100.0%</text>")
 }
 
+test "a name can't put a character that XML forbids in the map" {
+  forbidden = each("\u{fffe}", "\u{ffff}")
+  scope = scope_of(minerals.parse("name,proportion,order,birefringence\nA{forbidden},1,1,0"))
+  is_in_map = svg(scope, [], census.of(scope)).contains(forbidden)
+  expect not is_in_map
+}
+
 test "the legend has room for a share after a name in wide characters" {
   scope = scope_of([Mineral { ..garnet, name: "アルカリ長石（正長石）" }])
   map = svg(scope, [], census.of(scope))
