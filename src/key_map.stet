@@ -41,7 +41,7 @@ pub fn svg(scope: Microscope, questions: [Question], census: Census) -> Text {
     {legend}{numbers}</svg>
 
     """
-  page.text()
+  page.xml()
 }
 
 // The golden angle keeps the hues apart, however many minerals there are.
