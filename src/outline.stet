@@ -6,7 +6,12 @@ part proofs/outline
 import ./stage { PictureSide }
 
 // No part of the outline is more than this many pixels across or down from its grain.
-pub fn reach(side: PictureSide) -> Int { side / 240 + 3 }
+pub fn reach(side: PictureSide) -> Int {
+  // The claims about the outline are in terms of this, so they'd allow any width without a limit.
+  claim 240 * (result - 3) <= side
+
+  side / 240 + 3
+}
 
 type Distance = Int where -12 <= it <= 12
 
