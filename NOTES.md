@@ -8,7 +8,20 @@
 - **Which pixels does the key count?** Those of the round field of view in the loop's first frame.
 - **How does a set of frames pause?** The quiz repeats a frame, so any player will pause there.
 - **May the quiz's outline cover a mineral that "stays black"?** I took it to be a mark on the picture.
-  It's drawn over the neighbors of its grain, even black ones, and never over the grain.
+  It's drawn over the neighbors of its grain, even black ones, and never over the grain. A small black
+  speck inside that grain can be hidden altogether. If it kept off black minerals, it would have gaps,
+  and one black grain couldn't be told from the next.
+- **May the quiz ask about minerals that look alike?** It does. With both garnet and magnetite in the
+  table, a student can only guess which one a black grain is. It could warn, or the key could allow both.
+- **Should a seed grow the same rock at every size?** It doesn't, so a small trial doesn't preview a
+  large lesson, and its key won't fit. Growing every rock at the largest size would be much slower.
+- **Should a frame show each grain fully dark?** The key's dark angles are exact, and usually fall
+  between frames. At its darkest frame a grain can still pass 0.5% of its light with the usual step,
+  and 25% with `--step 30`. Grains could be lined up with the step, but would look less natural.
+- **Which spreadsheets' files should be read?** One with semicolons, decimal commas, percent signs or
+  an encoding other than UTF-8 is refused. They could be guessed, at some risk of misreading a number.
+- **Should a very large lesson be refused?** Nothing checks for room first. The largest options come to
+  about a terabyte, and the run stops with 3 when the disk is full.
 
 ## Rules that must always hold
 1. Every grain looks exactly the same after a quarter turn, so the loop has no jump.
@@ -33,6 +46,7 @@
   never repeats a grain, and skips one that shows less than 60% of its mineral's birefringence.
 - The quiz also skips a twinned grain unless each of its sets of layers plainly covers about a third
   of the smallest circle that counts as clear: 100 pixels at the usual size.
+- A mineral that has no suitable grain isn't asked about, and there's no warning if others fill the quiz.
 - On a twinned grain, the quiz pauses where the set of layers that covers more of it is brightest.
 - Column names ignore case, and blank rows and columns are skipped. An unknown column, a value in a
   column that has no name, or a mineral that's listed twice, is refused.

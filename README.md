@@ -2,7 +2,7 @@
 
 `rockslice` grows a rock from your table of minerals, and shows a thin slice of it turning between
 crossed polarizing filters. Grains take their interference colors, twins show as stripes, and each
-goes dark four times a turn. It saves a loop of frames, a quiz and an answer key.
+grain or stripe goes dark four times a turn. It saves a loop of frames, a quiz and an answer key.
 
     stet build -o tmp/rockslice
     tmp/rockslice rocks/gabbro.csv --out tmp/gabbro
@@ -14,7 +14,7 @@ The folder has to be new or empty. With the usual options, a lesson takes a few 
 | File | What it is |
 |-|-|
 | loop/00000.ppm, … | One clockwise turn. The view is 4 mm across, and the filters are level and upright. |
-| quiz/00000.ppm, … | For each question, the stage turns at least a quarter with a grain outlined, and pauses where its color shows best. |
+| quiz/00000.ppm, … | For each question, a grain is outlined, the stage turns at least a quarter from its last stop, and it pauses where the grain's color shows best. |
 | quiz.txt | A sheet for the students, with the minerals to choose from. |
 | key.txt | Each grain's mineral, retardation and dark angles, and each mineral's share of the pixels. |
 | key.svg | A map of the pixels that were counted, with the quiz's grains numbered. |
@@ -22,7 +22,7 @@ The folder has to be new or empty. With the usual options, a lesson takes a few 
 Play the frames at about 12 a second, in any player or video encoder that takes numbered pictures.
 
 ## The table
-It's a CSV file, as a spreadsheet saves. Only the first four columns are needed.
+It's a CSV file in UTF-8, with commas between its cells and points in its numbers. Only the first four columns are needed.
 
     name,proportion,order,birefringence,twins,shape,grain_mm
     Magnetite,4,1,0,none,blocky,0.18
@@ -51,7 +51,8 @@ It's a CSV file, as a spreadsheet saves. Only the first four columns are needed.
 It exits with 2 for a bad table or option or a folder that isn't empty, and with 3 if it can't save.
 
 ## What's proved, and what's tested
-These are proved for every slice, size and angle, whenever the program doesn't panic.
+These are proved for every slice, size and angle, whenever the program doesn't panic. They take as given
+where the round field of view is, and which grain lies under each of its pixels. Both are only tested.
 
 In the loop's pictures:
 - After a quarter turn, the field of view is the same picture turned by a quarter, pixel for pixel.
@@ -74,15 +75,15 @@ In the quiz's pictures, with their outline and dimming:
 In the quiz's plan, each question has one pause, in order, of the length that you asked for. Every quiz
 grain is checked, on each run, to hold a circle that's at least 12 pixels and 1/30 of the picture wide at
 the angle of its pause. It's proved that no grain is chosen without passing that check. That the quiz
-finds enough grains, and saves its frames by that plan, is only tested.
+finds enough grains, that their twins can be seen, and that it saves its frames by that plan, is only tested.
 
 Each frame that the loop sends to be saved is the picture at its number times the step, and a PPM has exactly
 its picture's pixels. The sheet and the key are saved only after every frame has been synced to the disk, so
 a power cut can't leave a key without its frames.
 
-The compiler checks that the program only reads files and makes new ones, so it can't
-replace or remove one of yours. (A disk that has no way to claim a name in one step could still lose a file
-that appears at the very moment of a save.)
+The compiler checks that the program only reads files and makes new ones, so it can't replace or remove one
+of yours. (A disk that has no way to claim a name in one step could still lose a file that appears at the
+very moment of a save.)
 
 The rest is only tested:
 - Passing your options on, and naming and writing the files.
