@@ -1,6 +1,7 @@
 #!/usr/bin/env python3
 """Runs the built program, $PROGRAM, in an empty folder, and checks the files that it saves."""
 import filecmp
+import hashlib
 import os
 import re
 import subprocess
@@ -14,9 +15,18 @@ Albite,40,2,0.009,striped,lath,
 Calcite,20,3,0.172,simple,irregular,0.3
 """
 
+SCHIST = """name,proportion,order,birefringence,twins,shape,grain_mm
+Garnet,10,1,0,none,blocky,0.9
+Magnetite,3,1,0,none,blocky,0.2
+Biotite,15,2,0.045,none,lath,0.3
+Muscovite,25,2,0.040,none,lath,0.3
+Plagioclase,12,3,0.009,striped,blocky,0.3
+Quartz,35,4,0.009,none,irregular,0.25
+"""
 
-def run(*arguments):
-    subprocess.run([os.environ["PROGRAM"], "rock.csv", *arguments], check=True)
+
+def run(*arguments, table="rock.csv"):
+    subprocess.run([os.environ["PROGRAM"], table, *arguments], check=True)
 
 
 def frames(folder):
@@ -75,6 +85,25 @@ def check_runs_repeat():
         assert filecmp.cmp(path, Path("two") / path.relative_to("one"), shallow=False), path
 
 
+def digest(paths):
+    return hashlib.sha256(b"".join(path.read_bytes() for path in paths)).hexdigest()[:16]
+
+
+def check_known_lesson():
+    """An instructor may make a lesson again, and use it with frames or a map that she already has."""
+    Path("schist.csv").write_text(SCHIST)
+    run("--out", "known", "--size", "400", "--step", "30", "--pause", "1", "--questions", "12",
+        table="schist.csv")
+    assert digest(frames("known/loop")) == "1aab24a45bdfba0d"
+    assert digest(frames("known/quiz")) == "107fb1c73801a836"
+    assert digest([Path("known/key.svg")]) == "209d7318edc6a038"
+    key = Path("known/key.txt").read_text(encoding="utf-8")
+    assert re.findall(r"^\w+ +([\d,]+) +([\d.]+)%", key, re.M) == [
+        ("10,292", "10.1"), ("3,055", "3.0"), ("15,238", "15.0"),
+        ("25,579", "25.1"), ("12,075", "11.9"), ("35,541", "34.9"),
+    ]
+
+
 def check_largest_picture():
     run("--out", "large", "--size", "2160", "--step", "30", "--questions", "1", "--pause", "1")
     assert len([read_ppm(path, 2160) for path in frames("large/loop")]) == 12
@@ -83,4 +112,5 @@ def check_largest_picture():
 Path("rock.csv").write_text(ROCK)
 check_usual_lesson()
 check_runs_repeat()
+check_known_lesson()
 check_largest_picture()
