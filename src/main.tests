@@ -177,6 +177,37 @@ test "the students' sheet is for the thickness and the questions that were saved
   })
 }
 
+const columns = "name,proportion,order,birefringence"
+
+// Saves a lesson about this table, and returns what the command printed.
+fn printed_for(rows: Str, options: Str = "--size 200") -> Text {
+  scenarios.write_file("rock.csv", rows)
+  result = run_command("rock.csv --out out --step 30 --pause 1 {options}")
+  expect result.exit_code == 0 and result.stderr == ""
+  result.stdout
+}
+
+test "the key accepts either of two black minerals for a black grain" with scenarios {
+  with_tool(() => {
+    rows = "{columns}\nGarnet,20,1,0\nMagnetite,15,1,0\nQuartz,65,2,0.009\n"
+    printed = printed_for(rows, "--size 200 --questions 3")
+    expect saved_text("key.txt").contains("""
+      Grain  Mineral    Pauses at  Retardation      Dark at (and every 90° after)  Also accept
+          1  Quartz          150°  206 nm, order 1  22°
+          2  Garnet          270°  none             every angle                    Magnetite
+          3  Magnetite        60°  none             every angle                    Garnet
+
+      """)
+    expect printed == """
+      Grew 54 grains.
+      The loop has 12 frames.
+      The quiz has 3 questions in 15 frames.
+      More than one mineral fits 2 of the quiz's grains.
+
+      """
+  })
+}
+
 test "the map's legend gives the shares of its colors" with scenarios {
   with_tool(() => {
     save_graded_lesson(1)
