@@ -1,4 +1,6 @@
 import random
+import ./microscope
+import ./papers
 import ./picture { Rgb }
 import ./reel
 import ./stage { Angle }
@@ -145,4 +147,49 @@ test "the table's proportions are given as percentages, whatever they add up to"
   scope = scope_of([Mineral { ..garnet, proportion: 0.5 }, Mineral { ..olivine, proportion: 1 }])
   rows = share_table(scope, census.of(scope)).lines()
   expect rows[1].ends_with(" 33.3%") and rows[2].ends_with(" 66.7%")
+}
+
+type Strength = Int where 0 <= it <= 7
+type Kinds = List<(Strength, minerals.Twins, Bool)> where 1 <= it.size <= 6
+
+// Returns minerals that often look alike, and whose names aren't in order. Some are only on the
+// sheet, and some split light so weakly that their retardation rounds to 0 or 1.
+fn similar_minerals(kinds: Kinds) -> List<Mineral> {
+  List.filled_by(kinds.size, index => {
+    (strength, twins, is_absent) = kinds[index]
+    Mineral {
+      name: ["Mica", "augite", "Zircon", "Blue spar", "talc", "Albite"][index],
+      proportion: if is_absent and index > 0 { 0 } else { 1 },
+      order: 1,
+      birefringence: [0.0, 0.00001, 0.00003, 0.007, 0.009, 0.012, 0.04, 0.045][strength],
+      twins,
+    }
+  })
+}
+
+test "the key accepts just the minerals that a student can't rule out by the sheet" (
+  seed: u32,
+  kinds: Kinds,
+  thickness: light.Thickness,
+) {
+  set_time_limit(120s)
+  var rng = random.new(seed)
+  scope = microscope.prepare(edit rng, similar_minerals(kinds), 200, thickness)
+  questions = quiz.choose(edit rng, scope, 30, 12)
+  key = text(scope, questions, census.of(scope))
+  choices = papers.choices(student_sheet(scope.slice.minerals, thickness, questions.size))
+  answers = papers.answers(key)
+  for answer in answers {
+    own = choices.first_where(choice => choice.mineral == answer.mineral) else panic("it's listed")
+    possible = choices
+      .filter(choice => choice.highest * 6 / 10 <= answer.retardation <= choice.highest)
+      .filter(choice => answer.retardation == 0 or choice.twins == own.twins)
+      .map(choice => choice.mineral)
+
+    // The sheet's rule never leads a student away from the true mineral.
+    expect possible.has(answer.mineral)
+    expect answer.others == possible.filter(name => name != answer.mineral)
+  }
+
+  expect key.contains("Also accept") == answers.any(answer => not answer.others.is_empty())
 }

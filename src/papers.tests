@@ -1,6 +1,7 @@
-// Reads the key and its map back from their text, with none of the code that wrote them.
+// Reads the sheet, the key and its map back from their text, with none of the code that wrote them.
 
-pub data Answer { number: Int, mineral: Text, pause: Int, retardation: Int }
+pub data Answer { number: Int, mineral: Text, pause: Int, retardation: Int, others: List<Text> }
+pub data Choice { mineral: Text, highest: Int, twins: Text }
 
 fn number(text: Str) -> Int {
   text.replace(",", "").trim_suffix("°").to_int() else panic("expected a number")
@@ -10,17 +11,30 @@ fn between(text: Str, opening: Str, closing: Str) -> Str {
   (text.cut_text(opening).1 else panic("expected {opening}")).cut_text(closing).0
 }
 
-// A mineral's name has to be one word.
-pub fn answers(key: Str) -> List<Answer> {
-  between(key, "after)\n", "\n\n").lines().map(line => {
-    words = line.words().list()
-    Answer {
-      number: number(words[0]),
-      mineral: words[1],
-      pause: number(words[2]),
-      retardation: if words[3] == "none" { 0 } else { number(words[3]) },
-    }
+// Returns the cells of each row below the table's header. No name may have two spaces in a row.
+fn rows_under(paper: Str, heading: Str) -> List<List<Text>> {
+  between(paper, heading, "\n\n").lines()[1..].map(line => {
+    line.split_text("  ").filter(cell => cell != "").map(cell => copy cell.trim())
   })
+}
+
+fn nanometers(cell: Str) -> Int {
+  if cell == "none" { 0 } else { number(cell.cut(' ').0) }
+}
+
+pub fn answers(key: Str) -> List<Answer> {
+  rows_under(key, "Dark at").map(cells => Answer {
+    number: number(cells[0]),
+    mineral: cells[1],
+    pause: number(cells[2]),
+    retardation: nanometers(cells[3]),
+    others: cells[5..].flat_map(cell => cell.split_text(" or ").map(name => copy name)),
+  })
+}
+
+pub fn choices(sheet: Str) -> List<Choice> {
+  rows_under(sheet, "Highest retardation")
+    .map(cells => Choice { mineral: cells[0], highest: nanometers(cells[2]), twins: cells[3] })
 }
 
 fn attribute(tag: Str, name: Str) -> Int { number(between(tag, " {name}='", "'")) }
