@@ -11,8 +11,6 @@
   It's drawn over the neighbors of its grain, even black ones, and never over the grain. A small black
   speck inside that grain can be hidden altogether. If it kept off black minerals, it would have gaps,
   and one black grain couldn't be told from the next.
-- **May the quiz ask about minerals that look alike?** It does. With both garnet and magnetite in the
-  table, a student can only guess which one a black grain is. It could warn, or the key could allow both.
 - **Should a seed grow the same rock at every size?** It doesn't, so a small trial doesn't preview a
   large lesson, and its key won't fit. Growing every rock at the largest size would be much slower.
 - **Should a frame show each grain fully dark?** The key's dark angles are exact, and usually fall
@@ -33,6 +31,8 @@
    their own shapes while later ones take the space that's left.
 6. The colors are the ones that a real slice would show, as on a Michel-Lévy chart.
 7. The same table and options make the same lesson, and no file of mine is ever overwritten.
+8. The key accepts a mineral for a grain exactly when it's the grain's own or it fits, as README.md
+   defines that.
 
 ## Other rules
 - A grain's birefringence is its mineral's times sin² of a random tilt, as for a mineral with one

@@ -16,10 +16,23 @@ The folder has to be new or empty. With the usual options, a lesson takes a few 
 | loop/00000.ppm, … | One clockwise turn. The view is 4 mm across, and the filters are level and upright. |
 | quiz/00000.ppm, … | For each question, a grain is outlined, the stage turns at least a quarter from its last stop, and it pauses where the grain's color shows best. |
 | quiz.txt | A sheet for the students, with the minerals to choose from. |
-| key.txt | Each grain's mineral, retardation and dark angles, and each mineral's share of the pixels. |
+| key.txt | Each grain's mineral, retardation and dark angles, any other right answers, and each mineral's share of the pixels. |
 | key.svg | A map of the pixels that were counted, with the quiz's grains numbered. |
 
 Play the frames at about 12 a second, in any player or video encoder that takes numbered pictures.
+
+## When more than one answer is right
+The sheet tells students that an outlined grain shows from 60% to 100% of its mineral's highest
+retardation. So another mineral of your table, even one with proportion 0, *fits* a grain when both of these hold:
+- The grain's retardation is from 60% of that mineral's highest, rounded down, up to that highest. These
+  are the whole nanometers that the key and the sheet print, so a highest of 1,801 nm allows 1,080 to 1,801.
+- It has the same kind of twins as the grain's own mineral. If the grain's retardation is none, twins
+  can't be seen, and don't count.
+
+If another mineral fits any grain, the key gets a last column, `Also accept`, which lists them in the sheet's
+order, and the command prints how many grains have several answers. The sheet doesn't say which they are.
+
+The rule goes by the numbers. An eye may confuse more, such as two pale colors of high order.
 
 ## The table
 It's a CSV file in UTF-8, with commas between its cells and points in its numbers. Only the first four columns are needed.

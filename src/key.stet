@@ -2,6 +2,7 @@
 import unicode
 import ./census { Census }
 import ./light
+import ./look_alikes
 import ./microscope { Microscope }
 import ./minerals { Mineral }
 import ./quiz { Question }
@@ -29,18 +30,27 @@ fn answer_table(scope: Microscope, questions: [Question]) -> Text {
   var rows: List<List<Text>> = [
     ["Grain", "Mineral", "Pauses at", "Retardation", "Dark at (and every 90° after)"],
   ]
+  if look_alikes.question_count(scope.slice, questions) > 0 { rows[0].push("Also accept") }
+
   for index, question in questions {
     grain = scope.slice.grains[question.grain]
-    rows.push([
+    var row: List<Text> = [
       "{index + 1}",
       answer(scope, question),
       "{question.pause}°",
       describe_retardation(grain.retardation),
       dark_angles(grain),
-    ])
+    ]
+    others = in_sheet_order(look_alikes.of(scope.slice, question))
+    if not others.is_empty() { row.push(others.map(mineral => mineral.name).join(" or ")) }
+    rows.push(row)
   }
 
   unicode.format_table(rows, [:right, :left, :right])
+}
+
+fn in_sheet_order(minerals: [Mineral]) -> List<Mineral> {
+  minerals.sorted_by(mineral => unicode.name_key(mineral.name))
 }
 
 fn describe_retardation(retardation: light.Nanometers) -> Text {
@@ -82,8 +92,8 @@ pub fn student_sheet(
   var rows: List<List<Text>> = [
     ["Mineral", "Birefringence", "Highest retardation", "Twins", "Share of the view"],
   ]
-  for mineral in minerals.sorted_by(mineral => unicode.name_key(mineral.name)) {
-    highest = light.retardation(mineral.birefringence, thickness, 1.0)
+  for mineral in in_sheet_order(minerals) {
+    highest = light.highest_retardation(mineral.birefringence, thickness)
     rows.push([
       mineral.name,
       mineral.birefringence.without_exponent(),
@@ -103,6 +113,7 @@ pub fn student_sheet(
     """
   if question_count > 0 {
     sheet += "\nWatch each outlined grain turn, and name its mineral when the stage pauses.\n"
+    sheet += "An outlined grain shows from {quiz.least_percent}% to 100% of its mineral's highest retardation.\n"
   }
 
   for number in 1..=question_count {

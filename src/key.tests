@@ -114,6 +114,7 @@ test "the students' sheet lists the minerals by name, with a blank for each answ
     Olivine  0.035          1,050 nm, order 2    none     ______ %
 
     Watch each outlined grain turn, and name its mineral when the stage pauses.
+    An outlined grain shows from 60% to 100% of its mineral's highest retardation.
 
     Grain 1: ______________________________
 

@@ -42,6 +42,11 @@ pub fn retardation(birefringence: Birefringence, thickness: Thickness, cut: Cut)
     else panic("the factors' ranges limit their product")
 }
 
+// The retardation of a grain that's cut along its optic axis.
+pub fn highest_retardation(birefringence: Birefringence, thickness: Thickness) -> Nanometers {
+  retardation(birefringence, thickness, 1.0)
+}
+
 // The tints come around about every 550 nm, and each round is an order on a Michel-Lévy chart.
 pub fn color_order(retardation: Nanometers) -> Int { max(retardation.ceil_div(550), 1) }
 

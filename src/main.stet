@@ -8,6 +8,7 @@ import random
 import system
 import ./lesson
 import ./light { Thickness }
+import ./look_alikes
 import ./microscope
 import ./minerals { Mineral }
 import ./quiz { QuestionCount }
@@ -65,6 +66,12 @@ fn make_lesson(options: Options, rock: [Mineral]) {
   Console.print(
     "The quiz has {questions.size.with_noun("question", "questions")} in {quiz_frames} frames."
   )
+
+  ambiguous = look_alikes.question_count(scope.slice, questions)
+  if ambiguous > 0 {
+    Console.print("More than one mineral fits {ambiguous} of the quiz's grains.")
+  }
+
   if questions.size < options.questions {
     io.print_error(
       "rockslice: too few grains are clear enough for {options.questions.with_noun("question", "questions")}. Try another --seed or grain_mm."

@@ -208,6 +208,95 @@ test "the key accepts either of two black minerals for a black grain" with scena
   })
 }
 
+fn saved_others() -> List<Text> {
+  papers.answers(saved_text("key.txt")).map(answer => answer.others.join(" or "))
+}
+
+test "a mica is accepted for the other only where their ranges overlap" with scenarios {
+  with_tool(() => {
+    schist = """
+      {columns},twins,shape,grain_mm
+      Garnet,10,1,0,none,blocky,0.9
+      Magnetite,3,1,0,none,blocky,0.2
+      Biotite,15,2,0.045,none,lath,0.3
+      Muscovite,25,2,0.040,none,lath,0.3
+      Plagioclase,12,3,0.009,striped,blocky,0.3
+      Quartz,35,4,0.009,none,irregular,0.25
+      """
+    expect printed_for(schist, "--size 400 --questions 12") == """
+      Grew 196 grains.
+      The loop has 12 frames.
+      The quiz has 12 questions in 44 frames.
+      More than one mineral fits 6 of the quiz's grains.
+
+      """
+
+    // Muscovite reaches only 1,200 nm.
+    expect papers.answers(saved_text("key.txt"))
+        .map(answer => "{answer.mineral} {answer.retardation} {answer.others.join(" or ")}")
+      == [
+        "Garnet 0 Magnetite",
+        "Biotite 1245 ",
+        "Magnetite 0 Garnet",
+        "Muscovite 1185 Biotite",
+        "Plagioclase 262 ",
+        "Quartz 195 ",
+        "Plagioclase 243 ",
+        "Biotite 1296 ",
+        "Muscovite 917 Biotite",
+        "Garnet 0 Magnetite",
+        "Magnetite 0 Garnet",
+        "Quartz 193 ",
+      ]
+  })
+}
+
+test "twins tell two gray minerals apart, so there's no extra column or line" with scenarios {
+  with_tool(() => {
+    expect printed_for("{columns},twins\nPlagioclase,50,1,0.009,striped\nQuartz,50,2,0.009,none\n")
+      == "Grew 65 grains.\nThe loop has 12 frames.\nThe quiz has 5 questions in 18 frames.\n"
+    expect not saved_text("key.txt").contains("Also accept")
+  })
+}
+
+const five_questions =
+  "Grew 52 grains.\nThe loop has 12 frames.\nThe quiz has 5 questions in 21 frames.\n"
+
+test "a black grain's twins don't count, and a mineral that's only on the sheet fits"
+    with scenarios {
+  with_tool(() => {
+    expect printed_for("{columns},twins\nGarnet,100,1,0,none\nLeucite,0,1,0,striped\n")
+      == five_questions + "More than one mineral fits 5 of the quiz's grains.\n"
+    expect saved_others() == List.filled(5, "Leucite")
+  })
+}
+
+// In the next two tests, grain 2 shows 1,080 nm, and grain 5 shows 816.
+test "both ends of a mineral's range fit" with scenarios {
+  with_tool(() => {
+    // Low reaches 816 nm, and High allows 1,080 to 1,801.
+    expect printed_for("{columns}\nOlivine,100,1,0.036\nLow,0,1,0.0272\nHigh,0,1,0.060033\n")
+      == five_questions + "More than one mineral fits 2 of the quiz's grains.\n"
+    expect saved_others() == ["", "High", "", "", "Low"]
+  })
+}
+
+test "a nanometer beyond either end doesn't fit" with scenarios {
+  with_tool(() => {
+    // Low reaches 815 nm, and High allows 1,081 to 1,802.
+    expect printed_for("{columns}\nOlivine,100,1,0.036\nLow,0,1,0.027167\nHigh,0,1,0.060067\n")
+      == five_questions
+    expect not saved_text("key.txt").contains("Also accept")
+  })
+}
+
+test "several other answers are in the sheet's order" with scenarios {
+  with_tool(() => {
+    _ = printed_for("{columns}\nSpinel,0,1,0\nGarnet,100,1,0\nglass,0,1,0\nFluorite,0,1,0\n")
+    expect saved_text("key.txt").count("  Fluorite or glass or Spinel\n") == 5
+  })
+}
+
 test "the map's legend gives the shares of its colors" with scenarios {
   with_tool(() => {
     save_graded_lesson(1)
@@ -232,6 +321,7 @@ test "a rock of specks gets its loop, an empty quiz and a warning" with scenario
     expect read_file_bytes("out/loop/00011.ppm") is not none
     expect saved_text("key.txt").contains("No grain was clear enough to ask about.")
     expect not saved_text("quiz.txt").contains("Grain")
+    expect not saved_text("quiz.txt").contains("outlined grain")
   })
 }
 

@@ -6,6 +6,10 @@ import ./stage { Angle, PictureSide, Step }
 
 pub type QuestionCount = Int where 1 <= it <= 99
 
+// A quiz grain shows at least this much of its mineral's birefringence. One that's cut nearly
+// across its optic axis is dull, and could be any mineral.
+pub const least_percent = 60
+
 pub data Question {
   grain: u32,
   pause: Angle,
@@ -75,8 +79,8 @@ pub fn choose(
 fn candidates_by_mineral(edit rng: random.Rng, scope: Microscope) -> List<List<u32>> {
   var candidates = List.filled(scope.slice.minerals.size, List<u32>())
   for index, grain in scope.slice.grains {
-    // A grain that's cut nearly across its optic axis is dull, and looks like another mineral.
-    is_typical = grain.cut >= 0.6 or scope.slice.minerals[grain.mineral].birefringence == 0.0
+    is_typical = grain.cut >= F64(least_percent) / 100.0
+      or scope.slice.minerals[grain.mineral].birefringence == 0.0
     if is_typical { candidates[grain.mineral].push(u32(index)) }
   }
 

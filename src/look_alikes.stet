@@ -1,0 +1,29 @@
+// Finds the minerals that a student can't rule out for a quiz grain.
+import ./light { Nanometers, Thickness }
+import ./minerals { Mineral, Twins }
+import ./quiz { Question }
+import ./slice { Slice }
+
+// Returns the other minerals that fit the question's grain, in the table's order. That includes any
+// whose proportion is 0, since they're on the sheet too.
+pub fn of(slice: Slice, question: Question) -> List<Mineral> {
+  grain = slice.grains[question.grain]
+  own = slice.minerals[grain.mineral]
+  slice.minerals.filter(mineral => {
+    mineral.name != own.name and fits(mineral, slice.thickness, grain.retardation, own.twins)
+  })
+}
+
+// Counts the questions that have more than one right answer.
+pub fn question_count(slice: Slice, questions: [Question]) -> Size {
+  questions.count(question => not of(slice, question).is_empty())
+}
+
+// Says whether a quiz grain with this retardation and these twins could be of this mineral.
+fn fits(mineral: Mineral, thickness: Thickness, retardation: Nanometers, twins: Twins) -> Bool {
+  highest = light.highest_retardation(mineral.birefringence, thickness)
+  is_in_range = highest * quiz.least_percent / 100 <= retardation <= highest
+
+  // Twins can't be seen in a grain that's always black.
+  is_in_range and (retardation == 0 or mineral.twins == twins)
+}
