@@ -47,6 +47,20 @@ pub fn highest_retardation(birefringence: Birefringence, thickness: Thickness) -
   retardation(birefringence, thickness, 1.0)
 }
 
+pub proof fn no_cut_exceeds_highest(birefringence: Birefringence, thickness: Thickness, cut: Cut) {
+  claim retardation(birefringence, thickness, cut) <= highest_retardation(birefringence, thickness)
+
+  spec part = birefringence * cut * F64(thickness * 1000)
+  spec whole = birefringence * 1.0 * F64(thickness * 1000)
+  prove birefringence * cut <= birefringence * 1.0
+  prove part <= whole
+  prove part.round() <= whole.round()
+  prove if part.round().to_int(0, 100_000) is some(low)
+      and whole.round().to_int(0, 100_000) is some(high) {
+    low <= high
+  }
+}
+
 // The tints come around about every 550 nm, and each round is an order on a Michel-Lévy chart.
 pub fn color_order(retardation: Nanometers) -> Int { max(retardation.ceil_div(550), 1) }
 

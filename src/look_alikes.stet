@@ -7,6 +7,15 @@ import ./slice { Slice }
 // Returns the other minerals that fit the question's grain, in the table's order. That includes any
 // whose proportion is 0, since they're on the sheet too.
 pub fn of(slice: Slice, question: Question) -> List<Mineral> {
+  spec asked = slice.grains[question.grain]
+  spec answer = slice.minerals[asked.mineral]
+  claim every mineral: Mineral {
+    result.has(mineral)
+      == (slice.minerals.has(mineral)
+        and mineral.name != answer.name
+        and fits(mineral, slice.thickness, asked.retardation, answer.twins))
+  }
+
   grain = slice.grains[question.grain]
   own = slice.minerals[grain.mineral]
   slice.minerals.filter(mineral => {
@@ -21,9 +30,30 @@ pub fn question_count(slice: Slice, questions: [Question]) -> Size {
 
 // Says whether a quiz grain with this retardation and these twins could be of this mineral.
 fn fits(mineral: Mineral, thickness: Thickness, retardation: Nanometers, twins: Twins) -> Bool {
+  // Being under 60% by less than a nanometer is allowed, since the limit is rounded down.
+  spec most = light.retardation(mineral.birefringence, thickness, 1.0)
+  claim result
+    == (10 * (retardation + 1) > 6 * most
+      and retardation <= most
+      and if retardation > 0 { mineral.twins == twins })
+
   highest = light.highest_retardation(mineral.birefringence, thickness)
   is_in_range = highest * quiz.least_percent / 100 <= retardation <= highest
 
   // Twins can't be seen in a grain that's always black.
   is_in_range and (retardation == 0 or mineral.twins == twins)
+}
+
+// No right answer is marked wrong: a mineral fits whatever a quiz grain of its own could show.
+pub proof fn fits_its_own_grains(mineral: Mineral, thickness: Thickness, cut: light.Cut) {
+  require cut >= 0.6
+
+  claim fits(
+    mineral,
+    thickness,
+    light.retardation(mineral.birefringence, thickness, cut),
+    mineral.twins,
+  )
+
+  light.no_cut_exceeds_highest(mineral.birefringence, thickness, cut)
 }
