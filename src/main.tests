@@ -354,6 +354,23 @@ test "a missing or bad table is refused" with scenarios {
   })
 }
 
+test "a table with semicolons or tabs is refused, and told to use commas" with scenarios {
+  with_tool(() => {
+    scenarios.write_file(
+      "rock.csv",
+      each(
+        "name;proportion;order;birefringence\n",
+        "\"name\";\"proportion\";\"order\";\"birefringence\"\n\"Quartz\";60;1;0,009\n",
+        "\nname\tproportion\torder\tbirefringence\nQuartz\t60\t1\t0.009\n",
+      ),
+    )
+    expect run_command("{small} -o out") == CommandResult {
+      exit_code: 2,
+      stderr: "rockslice: rock.csv: cells must be separated by commas, and numbers written with a point\n",
+    }
+  })
+}
+
 test "an option that's out of range is refused" with scenarios {
   with_tool(() => {
     (name, value) =
