@@ -87,6 +87,36 @@ test "a table that can't make a rock is refused" {
   expect refusal("{header}\n\"A\nB\",1,1,0\n") == "line 2: the name has a control character"
 }
 
+const needs_commas = "cells must be separated by commas, and numbers written with a point"
+
+test "however a spreadsheet saves a table with another separator, it's told to use commas" (
+  columns: Places,
+  blank_lines: Places,
+  is_quoted: Bool,
+  has_decimal_commas: Bool,
+) {
+  (separator, (mark, ending)) = (each(";", "\t"), each(("", "\n"), ("\u{feff}", "\r\n")))
+  var lines = blank_lines.map(kind => copy ["", " ", "\t", " \t\t"][kind % 4])
+  for row in grid_with_gaps(columns) {
+    line = row.map(cell => if is_quoted { "\"{cell}\"" } else { copy cell }).join(separator)
+    lines.push(if has_decimal_commas { line.replace(".", ",") } else { line })
+  }
+
+  expect refusal(mark + lines.join(ending)) == needs_commas
+}
+
+test "a semicolon or a tab anywhere else changes no answer" {
+  mark = each(";", "\t")
+  expect refusal("{header}\nA{mark},1,1,0") == "accepted"
+  expect refusal("\t\n{header}\t\nA,1,1,0") == "accepted"
+  expect refusal("\"\t\"\n{header}\nA,1,1,0") == "accepted"  // The first row is blank.
+  expect refusal("name{mark}proportion,order\n") == "the name column is missing"
+  expect refusal("\t\nname\nA{mark}1") == "the proportion column is missing"
+  expect refusal("\t\n") == "the name column is missing"
+  expect refusal("{header}\nA{mark}1{mark}1{mark}0")
+    == "a row has a different number of cells than the header, on line 2"
+}
+
 test "a bad cell is named" {
   expect refusal("{header}\n ,1,1,0") == "name: can't be blank, on line 2"
   expect refusal("{header}\nA,-1,1,0") == "proportion: must be 0 to a billion, on line 2"
