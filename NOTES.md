@@ -50,6 +50,8 @@
 - On a twinned grain, the quiz pauses where the set of layers that covers more of it is brightest.
 - Column names ignore case, and blank rows and columns are skipped. An unknown column, a value in a
   column that has no name, or a mineral that's listed twice, is refused.
+- A table that can't be read is told to use commas if its first line that isn't blank has a semicolon
+  or a tab, and no comma. For this, a blank line is one with nothing but spaces or tabs.
 - A run that fails partway leaves its frames, the last of which may be cut short, and no key.txt.
   Delete the folder to try again.
 - If a file with one of the lesson's names turns up in the folder during a run, it is kept, and the

@@ -57,6 +57,12 @@ pub data BadTable { message: Text }
 // Returns the minerals in the table's order. At least one has a proportion above 0.
 pub fn parse(text: Str) -> List<Mineral> fails BadTable {
   minerals = read_rows(text) catch e {
+    if has_other_separator(text) {
+      fail BadTable {
+        message: "cells must be separated by commas, and numbers written with a point",
+      }
+    }
+
     fail match e {
       BadTable(problem) => problem
       csv.ParseError(problem) => BadTable { message: "{problem}" }
@@ -69,6 +75,13 @@ pub fn parse(text: Str) -> List<Mineral> fails BadTable {
   }
 
   minerals
+}
+
+// Only the first line that isn't blank can tell, since later ones may have decimal commas.
+fn has_other_separator(text: Str) -> Bool {
+  lines = text.lines()
+  first = lines.first_where(line => not line.is_blank()) else return false
+  (first.has(';') or first.has('\t')) and not first.has(',')
 }
 
 fn read_rows(text: Str) -> List<Mineral> {
