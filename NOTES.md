@@ -1,32 +1,18 @@
 # Notes
 
 ## Open questions about the spec
-- **What repeats every quarter turn?** A grain moves as the stage turns, so I took it to mean that the
-  whole view after 90° is the earlier view turned by 90°, pixel for pixel.
-- **How large is "large enough to see clearly"?** Area alone would let in long slivers. I took it to
-  mean that a circle 1/30 as wide as the picture, and at least 12 pixels wide, fits inside the grain.
-- **Which pixels does the key count?** Those of the round field of view in the loop's first frame.
-- **How does a set of frames pause?** The quiz repeats a frame, so any player will pause there.
-- **May the quiz's outline cover a mineral that "stays black"?** I took it to be a mark on the picture.
-  It's drawn over the neighbors of its grain, even black ones, and never over the grain. A small black
-  speck inside that grain can be hidden altogether. If it kept off black minerals, it would have gaps,
-  and one black grain couldn't be told from the next.
-- **Should a seed grow the same rock at every size?** It doesn't, so a small trial doesn't preview a
-  large lesson, and its key won't fit. Growing every rock at the largest size would be much slower.
-- **Should a frame show each grain fully dark?** The key's dark angles are exact, and usually fall
-  between frames. At its darkest frame a grain can still pass 0.5% of its light with the usual step,
-  and 25% with `--step 30`. Grains could be lined up with the step, but would look less natural.
-- **Which spreadsheets' files should be read?** One with semicolons, decimal commas, percent signs or
-  an encoding other than UTF-8 is refused. They could be guessed, at some risk of misreading a number.
-- **Should a very large lesson be refused?** Nothing checks for room first. The largest options come to
-  about a terabyte, and the run stops with 3 when the disk is full.
+None.
 
 ## Rules that must always hold
-1. Every grain looks exactly the same after a quarter turn, so the loop has no jump.
-2. A mineral that doesn't split light is black at every angle.
+1. Every grain looks exactly the same after a quarter turn, so the loop has no jump: the whole view
+   after 90° is the earlier view turned by 90°, pixel for pixel.
+2. A mineral that doesn't split light is black at every angle. The quiz's outline is a mark on the
+   picture, and may lie over a black neighbor, or hide a black speck, but never over its own grain.
 3. The quiz asks only about grains that are large enough to see clearly, and the key names the
-   mineral of the grain that's marked.
-4. The key's shares are counts of the pixels that were drawn, each counted once.
+   mineral of the grain that's marked. A grain is large enough if a circle 1/30 as wide as the
+   picture, and at least 12 pixels wide, fits inside it.
+4. The key's shares are counts of the pixels that were drawn, each counted once. They're the pixels
+   of the round field of view in the loop's first frame.
 5. The grains fill the view with no gaps, in the proportions that I gave, and earlier minerals get
    their own shapes while later ones take the space that's left.
 6. The colors are the ones that a real slice would show, as on a Michel-Lévy chart.
@@ -35,6 +21,11 @@
    defines that.
 
 ## Other rules
+- The quiz pauses by repeating a frame, so any player will pause there.
+- A seed may grow another rock at another size.
+- The key's dark angles are exact, and may fall between frames.
+- A table with semicolons, decimal commas, percent signs or an encoding other than UTF-8 is refused.
+- Nothing checks for disk room. A run stops with 3 when the disk is full.
 - A grain's birefringence is its mineral's times sin² of a random tilt, as for a mineral with one
   optic axis. Minerals have no color of their own, and absorb no light.
 - An untwinned grain is dark when its length is level or upright. A twinned grain's two sets of layers

@@ -63,6 +63,16 @@ It's a CSV file in UTF-8, with commas between its cells and points in its number
 
 It exits with 2 for a bad table or option or a folder that isn't empty, and with 3 if it can't save.
 
+## Before you make a lesson
+- **A seed may grow another rock at another `--size`.** A small trial doesn't preview a large lesson, and
+  its key won't fit that lesson's frames.
+- **A dark angle may fall between frames.** The key's angles are exact. At its darkest frame, a grain can
+  still pass 0.5% of its light with the usual step, and 25% with `--step 30`.
+- **Semicolons, decimal commas, percent signs and other encodings are refused,** and so are tabs between
+  cells. Save the table as UTF-8 with commas, and write `0.009` and `44`, not `0,009` or `44%`.
+- **Nothing checks for disk room.** A frame takes 3 bytes for each pixel, and the largest options come to
+  about a terabyte. If the disk fills up, the run stops with 3. Delete its folder before you try again.
+
 ## What's proved, and what's tested
 These are proved for every slice, size and angle, whenever the program doesn't panic. They take as given
 where the round field of view is, and which grain lies under each of its pixels. Both are only tested.
