@@ -100,6 +100,11 @@ grain is checked, on each run, to hold a circle that's at least 12 pixels and 1/
 the angle of its pause. It's proved that no grain is chosen without passing that check. That the quiz
 finds enough grains, that their twins can be seen, and that it saves its frames by that plan, is only tested.
 
+The other minerals that are found for a grain are exactly those of the table that fit it, by the rule above.
+A mineral fits every grain of its own that shows at least 60% of its birefringence, however the numbers round.
+That the quiz asks only about such grains, or black ones, is only tested. So are printing the other minerals
+in the key, in the sheet's order, and the count that the command prints.
+
 Each frame that the loop sends to be saved is the picture at its number times the step, and a PPM has exactly
 its picture's pixels. The sheet and the key are saved only after every frame has been synced to the disk, so
 a power cut can't leave a key without its frames.
