@@ -115,6 +115,7 @@ fn cover(edit shortest: [Gap?], side: PictureSide, center: Int) {
 
   for down in -reach(side)..reach(side) + 1 {
     for right in -reach(side)..reach(side) + 1 {
+      // Each row above this one is covered, and stays so.
       invariant every y in -reach(side)..down {
         every x in -reach(side)..=reach(side) {
           is_within(shortest, center + y * side + x, x * x + y * y)

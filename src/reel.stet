@@ -202,6 +202,8 @@ fn outlined(behind: Rgb, side: PictureSide, squared_gap: Int) -> Rgb {
 
   width = F64(max(side / 240, 1))
   gap = F64(squared_gap).sqrt()
+
+  // Next to the grain, the yellow is at full strength, so nothing behind it shows.
   prove if 0 <= squared_gap <= 1 { width + 1.3 - gap >= 1.0 }
   behind.mixed(picture.black, width + 2.5 - gap).mixed(dial.highlight, width + 1.3 - gap)
 }
