@@ -101,6 +101,7 @@ the angle of its pause. It's proved that no grain is chosen without passing that
 finds enough grains, that their twins can be seen, and that it saves its frames by that plan, is only tested.
 
 The other minerals that are found for a grain are exactly those of the table that fit it, by the rule above.
+They're told apart by name, and refusing a name that's listed twice is only tested.
 A mineral fits every grain of its own that shows at least 60% of its birefringence, however the numbers round.
 That the quiz asks only about such grains, or black ones, is only tested. So are printing the other minerals
 in the key, in the sheet's order, and the count that the command prints.
