@@ -4,10 +4,11 @@
 None.
 
 ## Rules that must always hold
-1. Every grain looks exactly the same after a quarter turn, so the loop has no jump: the whole view
-   after 90° is the earlier view turned by 90°, pixel for pixel.
-2. A mineral that doesn't split light is black at every angle. The quiz's outline is a mark on the
-   picture, and may lie over a black neighbor, or hide a black speck, but never over its own grain.
+1. Between crossed filters, every grain looks exactly the same after a quarter turn, so the loop has
+   no jump: the whole view after 90° is the earlier view turned by 90°, pixel for pixel.
+2. Between crossed filters, a mineral that doesn't split light is black at every angle. The quiz's
+   outline is a mark on the picture, and may lie over a black neighbor, or hide a black speck, but
+   never over its own grain.
 3. The quiz asks only about grains that are large enough to see clearly, and the key names the
    mineral of the grain that's marked. A grain is large enough if a circle 1/30 as wide as the
    picture, and at least 12 pixels wide, fits inside it.
@@ -15,10 +16,17 @@ None.
    of the round field of view in the loop's first frame.
 5. The grains fill the view with no gaps, in the proportions that I gave, and earlier minerals get
    their own shapes while later ones take the space that's left.
-6. The colors are the ones that a real slice would show, as on a Michel-Lévy chart.
+6. The crossed view's colors are the ones that a real slice would show, as on a Michel-Lévy chart. The
+   table's colors don't tint it.
 7. The same table and options make the same lesson, and no file of mine is ever overwritten.
 8. The key accepts a mineral for a grain exactly when it's the grain's own or it fits, as README.md
-   defines that.
+   defines that. With `--plain`, a mineral fits only if both of its colors are alike too.
+9. In plain light, the view after a half turn is the earlier view turned by 180°, pixel for pixel, and
+   an opaque mineral is black except under another grain's outline.
+10. At any angle, each pixel shows the same grain in both views.
+11. Without `--plain`, the table's colors change nothing in a lesson. With it, the crossed pictures,
+    quiz grains, map and shares are the same as without it.
+12. The students' papers, quiz.txt and colors.svg, give away nothing about the grains or proportions.
 
 ## Other rules
 - The quiz pauses by repeating a frame, so any player will pause there.
@@ -27,7 +35,11 @@ None.
 - A table with semicolons, decimal commas, percent signs or an encoding other than UTF-8 is refused.
 - Nothing checks for disk room. A run stops with 3 when the disk is full.
 - A grain's birefringence is its mineral's times sin² of a random tilt, as for a mineral with one
-  optic axis. Minerals have no color of their own, and absorb no light.
+  optic axis.
+- In plain light, a grain mixes its two colors in linear light. The part that's `color_across` is sin² of
+  the angle between its length and level, times the part of its mineral's birefringence that it shows.
+- Boundaries, cracks and mottle darken both views alike. In plain light, twins don't show, a twinned
+  grain goes by its length and not by its layers, and thickness makes no difference.
 - An untwinned grain is dark when its length is level or upright. A twinned grain's two sets of layers
   lean 12° to 33° to either side of its length.
 - The slice is slightly wider than the view, so a counted share can differ a little from the table's.
@@ -39,6 +51,8 @@ None.
   of the smallest circle that counts as clear: 100 pixels at the usual size.
 - A mineral that has no suitable grain isn't asked about, and there's no warning if others fill the quiz.
 - On a twinned grain, the quiz pauses where the set of layers that covers more of it is brightest.
+- A question's turn in plain light starts at the angle of its first crossed frame, so the stage never
+  jumps. It has the question's caption and outline, and nothing is dimmed.
 - Column names ignore case, and blank rows and columns are skipped. An unknown column, a value in a
   column that has no name, or a mineral that's listed twice, is refused.
 - A table that can't be read is told to use commas if its first line that isn't blank has a semicolon
