@@ -51,6 +51,11 @@ It's a CSV file in UTF-8, with commas between its cells and points in its number
 | twins | `none` (the default), `simple` for two halves, or `striped`. |
 | shape | `blocky` (the default), `lath` or `irregular`. |
 | grain_mm | A typical grain's size, from 0.05 to 4. The default is 0.5. |
+| color | Its own color when a grain's length lies level, written `#rrggbb`. The default is colorless, `#ffffff`. |
+| color_across | Its color when the length is upright. The default is the same as `color`. |
+
+A mineral with `#000000` for both colors is opaque, and its birefringence has to be 0. One with two
+different colors needs a birefringence above 0.
 
 | Option | Default | Meaning |
 |-|-|-|

@@ -16,7 +16,8 @@ import ./reel { PauseFrames }
 import ./stage { PictureSide, Step }
 
 // Shows a rock slice turning between crossed polarizing filters. MINERALS is a CSV file with the
-// columns name, proportion, order and birefringence, and optionally twins, shape and grain_mm.
+// columns name, proportion, order and birefringence, and optionally twins, shape, grain_mm, color
+// and color_across.
 data Options {
   table_file: cli.File,
   out: cli.File,                 // a new or empty folder for the lesson

@@ -1,6 +1,7 @@
 // Reads the instructor's table of minerals.
 import csv
 import unicode
+import ./picture { Rgb }
 
 pub type Name = Text where not it.is_blank(), "can't be blank"
 pub type Proportion = F64 where 0.0 <= it <= 1e9, "must be 0 to a billion"
@@ -30,13 +31,22 @@ pub data Mineral {
   twins: Twins = default_twins,
   shape: Shape = default_shape,
   grain_mm: GrainSize = default_grain_mm,
+
+  // Its own colors, which show only in plain light.
+  color: Rgb = colorless,         // When a grain's length lies level.
+  color_across: Rgb = colorless,  // When it's upright.
+}
+
+pub fn Mineral.is_opaque(self) -> Bool {
+  @color == picture.black and @color_across == picture.black
 }
 
 const default_twins: Twins = :untwinned
 const default_shape: Shape = :blocky
 const default_grain_mm: GrainSize = 0.5
+const colorless = picture.white
 
-// A line of the table, whose last three cells may be empty or missing.
+// A line of the table, whose last five cells may be empty or missing.
 data Row {
   name: Name,
   proportion: Proportion,
@@ -45,12 +55,14 @@ data Row {
   twins: Twins?,
   shape: Shape?,
   grain_mm: GrainSize?,
+  color: Rgb?,
+  color_across: Rgb?,
 }
 
 Row is csv.Csv
 
 const required_columns: List<Text> = ["name", "proportion", "order", "birefringence"]
-const optional_columns = ["twins", "shape", "grain_mm"]
+const optional_columns = ["twins", "shape", "grain_mm", "color", "color_across"]
 
 pub data BadTable { message: Text }
 
@@ -108,10 +120,28 @@ fn read_rows(text: Str) -> List<Mineral> {
       fail BadTable { message: "line {reader.line}: {row.name} is listed twice" }
     }
 
-    minerals.push(row.mineral())
+    mineral = row.mineral()
+    if color_problem(mineral) is some(problem) {
+      fail BadTable { message: "line {reader.line}: {problem}" }
+    }
+
+    minerals.push(mineral)
   }
 
   minerals
+}
+
+// Says why no real mineral could have both these colors and this birefringence.
+fn color_problem(mineral: Mineral) -> Text? {
+  if mineral.birefringence == 0.0 and mineral.color != mineral.color_across {
+    return "{mineral.name} has two different colors, so its birefringence must be above 0"
+  }
+
+  if mineral.birefringence > 0.0 and mineral.is_opaque() {
+    return "{mineral.name} is opaque, so its birefringence must be 0"
+  }
+
+  none
 }
 
 // Turns each row of blank cells into an empty line. The reader skips those wherever they are, even
@@ -142,6 +172,7 @@ fn check_columns(columns: [Text]) {
 }
 
 fn Row.mineral(self) -> Mineral {
+  color = @color else colorless
   Mineral {
     name: @name,
     proportion: @proportion,
@@ -150,5 +181,7 @@ fn Row.mineral(self) -> Mineral {
     twins: @twins else default_twins,
     shape: @shape else default_shape,
     grain_mm: @grain_mm else default_grain_mm,
+    color,
+    color_across: @color_across else color,
   }
 }

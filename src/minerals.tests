@@ -142,3 +142,65 @@ test "any run of commas, quotes and line breaks is read or refused" (pieces: Lis
 test "a blank row may have line breaks in its cells" {
   expect refusal("\"\n\",\"\r\n \"\n{header}\nA,1,1,0\nA,1,1,0") == "line 6: A is listed twice"
 }
+
+const color_header = "{header},color,color_across"
+
+fn colors_in(text: Str) -> List<Text> {
+  parse(text).map(mineral => "{mineral.color} {mineral.color_across}")
+}
+
+test "a blank or missing color is colorless, and a blank or missing color_across is the color" {
+  expect colors_in("{color_header}\nA,1,1,0,,\nB,1,1,0,#f0c8c0, \nC,1,1,0.1, ,#e8d8a0")
+    == ["#ffffff #ffffff", "#f0c8c0 #f0c8c0", "#ffffff #e8d8a0"]
+  expect colors_in("{header}\nA,1,1,0") == ["#ffffff #ffffff"]
+  expect colors_in("{header},Color\nA,1,1,0, #f0c8c0 ") == ["#f0c8c0 #f0c8c0"]
+  expect colors_in("{header},color_across\nA,1,1,0.1,#e8d8a0") == ["#ffffff #e8d8a0"]
+}
+
+test "any color is read, with digits in either case" (red: u8, green: u8, blue: u8) {
+  digits = [red, green, blue].map(byte => Int(byte).hex(2)).join("")
+  [mineral] = parse("{color_header}\nA,1,1,0,#{digits.upper_ascii()},#{digits.lower_ascii()}")
+    else panic("there's one row")
+  expect mineral.color == Rgb { red, green, blue } and mineral.color_across == mineral.color
+}
+
+test "a color in any other form is refused, even at proportion 0" {
+  cell = each(
+    "brown",
+    "6b4423",
+    "#",
+    "#fff",
+    "#6b44",
+    "#6b442",
+    "#6b44230",
+    "#6b4423ff",
+    "##6b442",
+    "#6b442g",
+    "#+b4423",
+    "#6b 423",
+    "# 6b4423",
+    "0x6b4423",
+    "#6b44é",
+  )
+  above = "{color_header}\nA,1,1,0,,\n\n"
+  expect refusal("{above}B,0,1,0.1,{cell},") == "color: must be written #rrggbb, on line 4"
+  expect refusal("{above}B,0,1,0.1,,{cell}") == "color_across: must be written #rrggbb, on line 4"
+}
+
+test "two colors need birefringence, and an opaque mineral can't have any" {
+  row = "{color_header}\nA,1,1,0,,\nB,{each(0, 1)},1"
+  for cells in ["0,#f0c8c0,#f0c8c1", "0,,#f0c8c0", "-0,#000000,#ffffff"] {
+    expect refusal("{row},{cells}")
+      == "line 3: B has two different colors, so its birefringence must be above 0"
+  }
+
+  for cells in ["0.28,#000000,", "1e-9,#000000,#000000"] {
+    expect refusal("{row},{cells}") == "line 3: B is opaque, so its birefringence must be 0"
+  }
+
+  for cells in [
+    "0,#000000,", "0,,#FFFFFF", "1e-9,#000000,#000001", "0.1,,#000000", "0.1,#000001,",
+  ] {
+    expect refusal("{row},{cells}") == "accepted"
+  }
+}

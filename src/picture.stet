@@ -1,8 +1,24 @@
 // Square pictures, and their PPM files.
+import codec
 
 pub data Rgb { red: u8, green: u8, blue: u8 }
 
+pub Rgb is Shown {
+  fn text(self) -> Text { "#{codec.hex([@red, @green, @blue])}" }
+}
+
+pub Rgb is FromText {
+  misfit = "must be written #rrggbb"
+
+  fn read(text: Str) -> Rgb? {
+    bytes = try codec.from_hex(try text.strip_prefix("#"))
+    [red, green, blue] = bytes else return none
+    Rgb { red, green, blue }
+  }
+}
+
 pub const black = Rgb { red: 0, green: 0, blue: 0 }
+pub const white = Rgb { red: 255, green: 255, blue: 255 }
 
 // Returns the color that's this part of the way to the other. A part beyond 0 or 1 counts as 0
 // or 1.
