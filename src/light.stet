@@ -1,4 +1,4 @@
-// The light that gets through a crystal between crossed polarizing filters.
+// The light that gets through a crystal, between crossed polarizing filters or above just one.
 //
 // A crystal splits light into two rays, and one falls behind the other by a distance that's called
 // the retardation. Of each wavelength, the second filter then passes
@@ -7,6 +7,8 @@
 //
 // where the angle is between a ray's direction of vibration and a filter's. The first factor is the
 // grain's brightness, which changes as it turns. The second gives its tint, which doesn't.
+//
+// In plain light, with the upper filter out, the crystal has only its mineral's own colors.
 import colors
 import math { pi }
 import ./minerals { Birefringence }
@@ -82,6 +84,27 @@ pub fn brightness(degrees: Int) -> Level { brightness_by_degree[degrees.floor_mo
 
 const brightness_by_degree: List<Level> =
   List.filled_by(90, degrees => level((2.0 * F64(degrees)).to_radians().sin().powi(2)))
+
+// Returns a crystal's tint in plain light, when its length is this many degrees from level.
+pub fn plain_tint(color: Rgb, color_across: Rgb, cut: Cut, degrees: Int) -> Tint {
+  part = level(sine_squared_by_degree[degrees.floor_mod(180)] * cut)
+  Tint {
+    red: mix(color.red, color_across.red, part),
+    green: mix(color.green, color_across.green, part),
+    blue: mix(color.blue, color_across.blue, part),
+  }
+}
+
+const sine_squared_by_degree: List<F64> =
+  List.filled_by(180, degrees => F64(degrees).to_radians().sin().powi(2))
+
+// Returns the light that's this part of the way from one of a screen's values to another.
+fn mix(from: u8, to: u8, part: Level) -> Level {
+  (level_by_srgb[from] * (full - part) + level_by_srgb[to] * part + full / 2) / full
+}
+
+const level_by_srgb: List<Level> =
+  List.filled_by(256, byte => level(colors.srgb_to_linear(F64(byte) / 255.0)))
 
 // Returns the color on a screen of this part of the tint.
 pub fn Tint.at(self, part: Level) -> Rgb {

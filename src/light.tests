@@ -118,3 +118,28 @@ test color_order {
   1100 => 2
   1101 => 3
 }
+
+test "in plain light, a crystal has exactly its color when level, and the other when upright" {
+  byte = u8(each(0..=255))
+  color = Rgb { red: byte, green: 255 - byte, blue: byte ^ 85 }
+  across = Rgb { red: color.green, green: color.blue, blue: color.red }
+  for degrees in [-180, 0, 180, 360] {
+    expect plain_tint(color, across, 1.0, degrees).at(full) == color
+    expect plain_tint(color, across, 1.0, degrees + 90).at(full) == across
+  }
+}
+
+test "a crystal with one color, or that's cut to show no birefringence, keeps its color" (
+  color: Rgb,
+  across: Rgb,
+  cut: Cut,
+  degrees: i16,
+) {
+  expect plain_tint(color, across, 0.0, degrees).at(full) == color
+  expect plain_tint(color, color, cut, degrees).at(full) == color
+}
+
+test "colors mix in linear light, where a quarter of white is 137 and not 64" {
+  (cut, degrees) = each((1.0, 30), (1.0, -30), (0.5, 45), (0.25, 90))
+  expect "{plain_tint(picture.black, picture.white, cut, degrees).at(full)}" == "#898989"
+}

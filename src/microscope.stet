@@ -11,6 +11,9 @@ import ./stage { Angle, PictureSide }
 
 pub type Microscope { pub readonly side: PictureSide, pub readonly slice: Slice }
 
+// In plain light, the upper filter is out.
+pub type View = crossed | plain
+
 // Grows a rock, and puts a slice of it on the stage.
 pub fn prepare(
   edit rng: random.Rng,
@@ -48,32 +51,43 @@ pub fn Microscope.mineral_at(self, angle: Angle, pixel: Int) -> Size? {
   @slice.grains[try @grain_at(angle, pixel)].mineral
 }
 
-pub fn Microscope.frame(self, angle: Angle, caption: Str = "") -> Picture {
+pub fn Microscope.frame(self, angle: Angle, caption: Str = "", view: View = :crossed) -> Picture {
   claim result.side == @side
   claim every pixel in 0..@side * @side {
-    if @color_at(angle, pixel) is some(color) { result.pixels[pixel] == color }
+    if @color_at(angle, pixel, view) is some(color) { result.pixels[pixel] == color }
   }
 
   around = dial.draw(@side, angle, caption)
-  pixels =
-    parallel.filled_by(@side * @side, pixel => @color_at(angle, pixel) else around.pixels[pixel])
+  pixels = parallel.filled_by(
+    @side * @side,
+    pixel => @color_at(angle, pixel, view) else around.pixels[pixel],
+  )
   Picture { side: @side, pixels }
 }
 
-fn Microscope.color_at(self, angle: Angle, pixel: Int) -> Rgb? {
+fn Microscope.color_at(self, angle: Angle, pixel: Int, view: View) -> Rgb? {
   cell = try @cell_at(angle, pixel)
-  color_of(@slice.grains[cell.grain], cell, angle)
+  grain = @slice.grains[cell.grain]
+  match view {
+    :crossed => crossed_color(grain, cell, angle)
+    :plain => plain_color(@slice.minerals[grain.mineral], grain, cell.clarity, angle)
+  }
 }
 
-fn color_of(grain: Grain, cell: Cell, angle: Angle) -> Rgb {
+fn crossed_color(grain: Grain, cell: Cell, angle: Angle) -> Rgb {
   host = light.brightness(grain.host_direction + angle)
   twin = light.brightness(grain.twin_direction + angle)
   mixed: Level = (host * (255 - Int(cell.twin_part)) + twin * cell.twin_part) / 255
   grain.tint.at(mixed * cell.clarity / 255)
 }
 
-// A quarter turn later, the field of view is the same picture turned by a quarter, pixel for pixel.
-// That includes the turn from the end of the loop to its start.
+fn plain_color(mineral: Mineral, grain: Grain, clarity: u8, angle: Angle) -> Rgb {
+  tint = light.plain_tint(mineral.color, mineral.color_across, grain.cut, grain.direction + angle)
+  tint.at(light.full * Int(clarity) / 255)
+}
+
+// A quarter turn later, the crossed field of view is the same picture turned by a quarter, pixel
+// for pixel. That includes the turn from the end of the loop to its start.
 pub proof fn repeats_every_quarter_turn(
   scope: Microscope,
   angle: Angle,
@@ -118,7 +132,7 @@ pub proof fn grains_turn(scope: Microscope, angle: Angle, column: Int, row: Int)
     == stage.cell_under(side, angle, column, row)
 }
 
-// Every pixel of a mineral that doesn't split light is pure black, at every angle.
+// Between crossed filters, every pixel of a mineral that doesn't split light is pure black.
 pub proof fn stays_black(scope: Microscope, angle: Angle, caption: Str, pixel: Int) {
   require 0 <= pixel < scope.side * scope.side
 

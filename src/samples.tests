@@ -2,6 +2,7 @@
 import random
 import ./microscope { Microscope }
 import ./minerals { Mineral }
+import ./picture { Rgb }
 import ./stage { PictureSide }
 
 pub const garnet = Mineral { name: "Garnet", proportion: 20, order: 1, birefringence: 0 }
@@ -13,6 +14,23 @@ pub const albite = Mineral {
   order: 3,
   birefringence: 0.009,
   twins: :striped,
+}
+
+pub const magnetite = Mineral {
+  ..garnet,
+  name: "Magnetite",
+  color: picture.black,
+  color_across: picture.black,
+}
+
+pub const biotite = Mineral {
+  name: "Biotite",
+  proportion: 40,
+  order: 2,
+  birefringence: 0.045,
+  shape: :lath,
+  color: Rgb { red: 0x6b, green: 0x44, blue: 0x23 },
+  color_across: Rgb { red: 0xe8, green: 0xd8, blue: 0xa0 },
 }
 
 pub fn scope_of(minerals: [Mineral], seed: Int = 1, side: PictureSide = 200) -> Microscope {

@@ -13,6 +13,7 @@ pub data Grain {
   cut: Cut,
   retardation: Nanometers,
   tint: Tint,
+  direction: Int,  // Of its length, in degrees clockwise from the right.
 
   // The direction in which a ray vibrates, in degrees clockwise from the right. A twinned grain has
   // two sets of layers, which are mirror images. In any other, the two are equal.
@@ -110,6 +111,7 @@ fn orient(
     cut,
     retardation,
     tint: light.tint(retardation),
+    direction: grown.direction,
     host_direction: grown.direction + lean,
     twin_direction: grown.direction - lean,
     core,

@@ -75,7 +75,7 @@ test "light vibrates along a crystal's length, or leans to either side of it in 
   for index, grain in slice.grains {
     length = rock.crystals[index].direction
     lean = grain.host_direction - length
-    expect grain.twin_direction == length - lean
+    expect grain.direction == length and grain.twin_direction == length - lean
     expect if twins is :untwinned { lean == 0 } else { 12 <= lean <= 33 }
   }
 }
