@@ -4,7 +4,7 @@ import io
 import ./census
 import ./key
 import ./key_map
-import ./microscope { Microscope }
+import ./microscope { Microscope, View }
 import ./quiz { Question }
 import ./reel { Shot }
 import ./stage { Step }
@@ -24,15 +24,21 @@ pub fn reserve_folder(folder: Path) {
 }
 
 // Saves one whole turn, and returns the number of frames.
-pub fn save_loop(folder: Path, scope: Microscope, step: Step) -> Int {
+pub fn save_loop(folder: Path, scope: Microscope, step: Step, view: View) -> Int {
   claim before save_frame(_, number, ppm) {
-    0 <= number * step < 360 and ppm == scope.frame(number * step).ppm()
+    0 <= number * step < 360 and ppm == scope.frame(number * step, view: view).ppm()
   }
 
   claim if succeeds { save_frame.calls.size * step == 360 }
 
+  frames: Path = match view {
+    :crossed => "{folder}/loop"
+    :plain => "{folder}/plain"
+  }
+
+  io.make_folders(frames)
   for number in 0..360 / step {
-    save_frame("{folder}/loop", number, scope.frame(number * step).ppm())
+    save_frame(frames, number, scope.frame(number * step, view: view).ppm())
   }
 
   360 / step

@@ -27,6 +27,7 @@ data Options {
   step: Step = 5,                // the degrees that the stage turns in each frame
   questions: QuestionCount = 5,  // how many grains the quiz asks about
   pause: PauseFrames = 24,       // how many frames each pause lasts
+  plain: Bool,                   // add plain light, with the upper filter out
 }
 
 Options is cli.Cli { table_file as "MINERALS", out as "-o --out FOLDER" }
@@ -57,13 +58,20 @@ fn make_lesson(options: Options, rock: [Mineral]) {
   questions = quiz.choose(edit rng, scope, options.step, options.questions)
   shots = reel.shots(questions, options.step, options.pause)
 
-  loop_frames = lesson.save_loop(folder, scope, options.step)
+  loop_frames = lesson.save_loop(folder, scope, options.step, :crossed)
+  plain_frames = if options.plain {
+    lesson.save_loop(folder, scope, options.step, :plain)
+  } else {
+    0
+  }
+
   quiz_frames = lesson.save_quiz(folder, scope, questions, shots)
   io.sync_tree(folder)
   lesson.save_papers(folder, scope, questions)
 
   Console.print("Grew {scope.slice.grains.size.with_noun("grain", "grains")}.")
   Console.print("The loop has {loop_frames} frames.")
+  if options.plain { Console.print("The plain loop has {plain_frames} frames.") }
   Console.print(
     "The quiz has {questions.size.with_noun("question", "questions")} in {quiz_frames} frames."
   )

@@ -3,6 +3,7 @@ import colors
 import server/scenarios { CommandResult, read_file_bytes, run_command, start_command }
 import ./papers
 import ./picture { Picture, Rgb }
+import ./samples
 import ./viewer
 
 const rock = """
@@ -452,5 +453,46 @@ test "the help names the table's columns" with scenarios {
   with_tool(() => {
     help = run_command("--help").stdout
     expect help.starts_with("usage") and help.contains("name, proportion, order and birefringence")
+  })
+}
+
+const colored_rock = """
+  {columns},twins,color,color_across
+  Magnetite,20,1,0,,#000000,
+  Hornblende,40,2,0.023,simple,#46744a,#c5c67c
+  Quartz,40,3,0.009,,,
+  """
+
+test "--plain adds one turn in plain light, and says so after the loop" with scenarios {
+  with_tool(() => {
+    expect printed_for(colored_rock, "--size 200 --plain")
+      .contains("The loop has 12 frames.\nThe plain loop has 12 frames.\nThe quiz has")
+    scope = samples.scope_of(minerals.parse(colored_rock))
+    expect saved_frames("plain")
+      == List.filled_by(12, number => scope.frame(30 * number, "", :plain))
+    expect saved_frames("loop") == List.filled_by(12, number => scope.frame(30 * number))
+  })
+}
+
+test "a bad color is refused with or without --plain, and nothing is saved" with scenarios {
+  with_tool(() => {
+    (rows, message) = each(
+      (
+        "Quartz,60,2,0.009,,\nBiotite,40,1,0.045,brown,#e8d8a0\n",
+        "color: must be written #rrggbb, on line 3",
+      ),
+      (
+        "Garnet,40,1,0,,#f0c8c0\nQuartz,60,2,0.009,,\n",
+        "line 2: Garnet has two different colors, so its birefringence must be above 0",
+      ),
+      (
+        "Quartz,60,2,0.009,,\nGarnet,40,1,0,#f0c8c0,\nHematite,0,1,0.28,#000000,\n",
+        "line 4: Hematite is opaque, so its birefringence must be 0",
+      ),
+    )
+    scenarios.write_file("rock.csv", "{columns},color,color_across\n{rows}")
+    expect run_command("{small} -o out {each("", "--plain")}")
+      == CommandResult { exit_code: 2, stderr: "rockslice: rock.csv: {message}\n" }
+    scenarios.main_host().edit_disk(disk => { expect disk.changes_tried == 0 })
   })
 }
