@@ -29,7 +29,7 @@ test "the key names the mineral of the grain that each pause leaves undimmed" {
   var rng = random.new(1)
   questions = quiz.choose(edit rng, scope, 5, 6)
   lines = text(scope, questions, census.of(scope)).lines()
-  for shot in reel.shots(questions, 5, 1).filter(shot => shot.is_pause) {
+  for shot in reel.shots(questions, 5, 1, has_plain: false).filter(shot => shot.is_pause) {
     (marked, plain) = (reel.draw(scope, questions, shot), scope.frame(shot.angle))
     words = lines[3 + shot.question].words().list()
     expect words[0] == "{shot.question + 1}" and words[2] == "{shot.angle}°"

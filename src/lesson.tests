@@ -13,7 +13,7 @@ fn save_all(folder: Path) {
   var rng = random.new(1)
   questions = quiz.choose(edit rng, scope, 30, 1)
   for view in View.all { _ = save_loop(folder, scope, 30, view) }
-  _ = save_quiz(folder, scope, questions, reel.shots(questions, 30, 1))
+  _ = save_quiz(folder, scope, questions, reel.shots(questions, 30, 1, has_plain: false))
   save_papers(folder, scope, questions)
 }
 
@@ -79,7 +79,7 @@ test "any table makes a lesson whose key fits its rock" (
 
   if questions.is_empty() { return }
   answers = papers.answers(io.read_text("out/key.txt"))
-  for shot in reel.shots(questions, step, 1).filter(shot => shot.is_pause) {
+  for shot in reel.shots(questions, step, 1, has_plain: false).filter(shot => shot.is_pause) {
     answer = answers[shot.question]
     badge = papers.badge(map, answer.number)
     expect mapped.get(badge) == answer.mineral and answer.pause == shot.angle

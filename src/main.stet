@@ -56,7 +56,7 @@ fn make_lesson(options: Options, rock: [Mineral]) {
   var rng = random.new(options.seed)
   scope = microscope.prepare(edit rng, rock, options.size, options.thickness)
   questions = quiz.choose(edit rng, scope, options.step, options.questions)
-  shots = reel.shots(questions, options.step, options.pause)
+  shots = reel.shots(questions, options.step, options.pause, options.plain)
 
   loop_frames = lesson.save_loop(folder, scope, options.step, :crossed)
   plain_frames = if options.plain {

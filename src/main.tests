@@ -1,6 +1,7 @@
 // These tests run the real main on a simulated machine.
 import colors
 import server/scenarios { CommandResult, read_file_bytes, run_command, start_command }
+import ./dial
 import ./papers
 import ./picture { Picture, Rgb }
 import ./samples
@@ -494,5 +495,40 @@ test "a bad color is refused with or without --plain, and nothing is saved" with
     expect run_command("{small} -o out {each("", "--plain")}")
       == CommandResult { exit_code: 2, stderr: "rockslice: rock.csv: {message}\n" }
     scenarios.main_host().edit_disk(disk => { expect disk.changes_tried == 0 })
+  })
+}
+
+fn yellow_pixels(frame: Picture) -> List<Bool> {
+  frame.pixels.map(color => color == dial.highlight)
+}
+
+test "--plain puts an outlined plain turn before each question's frames" with scenarios {
+  with_tool(() => {
+    printed = printed_for(colored_rock, "--size 200 --questions 3 --plain")
+    expect run_command("rock.csv -o crossed --size 200 --step 30 --pause 1 --questions 3").exit_code
+      == 0
+    (frames, plain_loop) = (saved_frames("quiz"), saved_frames("plain"))
+    expect printed.contains("The quiz has 3 questions in {frames.size} frames.")
+    for number, frame in frames {
+      expect viewer.text_in(frame, :top_right) == "{30 * number % 360}°"
+    }
+
+    var crossed = List<Picture>(), start = 0
+    for index, turn in frames.chunks_by(frame => viewer.text_in(frame, :top_left)) {
+      expect viewer.text_in(turn[0], :top_left) == "Grain {index + 1}"
+      expect yellow_pixels(turn[0]) == yellow_pixels(turn[12])
+
+      // Only the caption and a thin outline differ from the plain loop, so nothing is dimmed.
+      for number, frame in turn[..12] {
+        unmarked = plain_loop[(start + number) % 12]
+        changed = List.filled_by(200 * 200, pixel => frame.pixels[pixel] != unmarked.pixels[pixel])
+        expect 200 < changed.count(is_changed => is_changed) < 2000
+      }
+
+      crossed.extend(turn[12..])
+      start += turn.size
+    }
+
+    expect crossed.map(frame => frame.ppm()) == saved_files("crossed/quiz")
   })
 }

@@ -1,7 +1,7 @@
 // The quiz's frames: the stage turns with a grain outlined, and then pauses on it.
 import parallel
 import ./dial
-import ./microscope { Microscope }
+import ./microscope { Microscope, View }
 import ./outline { Gap }
 import ./picture { Picture, Rgb }
 import ./quiz { Question }
@@ -12,12 +12,19 @@ pub type PauseFrames = Int where 1 <= it <= 600
 pub data Shot {
   question: Size,  // Its position in the quiz.
   angle: Angle,
+  view: View = :crossed,
   is_pause: Bool,
   frame_count: Int,
 }
 
-// The stage starts at 0°, and turns by one step from each shot to the next.
-pub fn shots(questions: [Question], step: Step, pause_frames: PauseFrames) -> List<Shot> {
+// The stage starts at 0°, and turns by one step from each shot to the next. With `has_plain`,
+// each question begins with a whole turn in plain light.
+pub fn shots(
+  questions: [Question],
+  step: Step,
+  pause_frames: PauseFrames,
+  has_plain: Bool,
+) -> List<Shot> {
   // Each question has one pause, in their order, at the angle where its grain's size was checked.
   claim result.filter(shot => shot.is_pause).size == questions.size
   claim every question, shot in result.filter(shot => shot.is_pause) {
@@ -28,6 +35,8 @@ pub fn shots(questions: [Question], step: Step, pause_frames: PauseFrames) -> Li
 
   var all = List<Shot>(), angle: Angle = 0
   for question, asked in questions {
+    if has_plain { all.append(plain_turn(question, angle, step)) }
+
     for _ in 0..(asked.pause - angle).floor_mod(360) / step {
       all.push(Shot { question, angle, is_pause: false, frame_count: 1 })
       angle = stage.turned(angle, u16(step))
@@ -38,6 +47,16 @@ pub fn shots(questions: [Question], step: Step, pause_frames: PauseFrames) -> Li
   }
 
   all
+}
+
+fn plain_turn(question: Size, from: Angle, step: Step) -> List<Shot> {
+  List.filled_by(360 / step, number => Shot {
+    question,
+    angle: stage.turned(from, u16(number * step)),
+    view: :plain,
+    is_pause: false,
+    frame_count: 1,
+  })
 }
 
 // Some pixel of the grain is within the outline's reach of this one.
@@ -66,8 +85,8 @@ pub fn draw(scope: Microscope, questions: [Question], shot: Shot) -> Picture {
 
   spec asked = questions[shot.question].grain
 
-  // The grain that's asked about looks just as it does in the loop.
-  claim if scope.frame(shot.angle, "Grain {shot.question + 1}") returns view {
+  // The grain that's asked about looks just as it does in that view's loop.
+  claim if scope.frame(shot.angle, "Grain {shot.question + 1}", shot.view) returns view {
     every pixel in 0..scope.side * scope.side {
       if shows(scope, shot.angle, asked, pixel) { result.pixels[pixel] == view.pixels[pixel] }
     }
@@ -81,7 +100,7 @@ pub fn draw(scope: Microscope, questions: [Question], shot: Shot) -> Picture {
   }
 
   // Nothing else is outlined, a pause dims the other grains, and the caption counts from 1.
-  claim if scope.frame(shot.angle, "Grain {shot.question + 1}") returns view {
+  claim if scope.frame(shot.angle, "Grain {shot.question + 1}", shot.view) returns view {
     every pixel in 0..scope.side * scope.side {
       if not is_near(scope, shot.angle, asked, pixel) {
         if shot.is_pause and scope.grain_at(shot.angle, pixel) is not none {
@@ -94,11 +113,11 @@ pub fn draw(scope: Microscope, questions: [Question], shot: Shot) -> Picture {
   }
 
   grain = questions[shot.question].grain
-  plain = scope.frame(shot.angle, "Grain {shot.question + 1}")
+  unmarked = scope.frame(shot.angle, "Grain {shot.question + 1}", shot.view)
   shown = scope.grains_at(shot.angle)
   gaps = gaps_to(scope, shot.angle, grain, shown)
   pixels = parallel.filled_by(shown.size, pixel => {
-    color = plain.pixels[pixel]
+    color = unmarked.pixels[pixel]
     if shown[pixel] == grain { return color }
     backdrop(color, shot.is_pause and shown[pixel] is not none, scope.side, gaps[pixel]?.squared())
   })
@@ -208,7 +227,8 @@ fn outlined(behind: Rgb, side: PictureSide, squared_gap: Int) -> Rgb {
   behind.mixed(picture.black, width + 2.5 - gap).mixed(dial.highlight, width + 1.3 - gap)
 }
 
-// A quiz frame's field of view also repeats after a quarter turn, with its outline and dimming.
+// A crossed quiz frame's field of view also repeats after a quarter turn, with its outline and
+// dimming.
 pub proof fn repeats_every_quarter_turn(
   scope: Microscope,
   questions: [Question],
@@ -217,6 +237,7 @@ pub proof fn repeats_every_quarter_turn(
   row: Int,
 ) {
   require 0 <= column < scope.side, 0 <= row < scope.side, shot.question < questions.size
+  require shot.view is :crossed
 
   spec side = scope.side
   spec later = Shot { ..shot, angle: stage.turned(shot.angle, 90) }
@@ -245,10 +266,11 @@ pub proof fn repeats_every_quarter_turn(
   }
 }
 
-// In a quiz frame too, a mineral that doesn't split light is pure black. The one exception is where
-// the outline of another grain may lie over it.
+// In a crossed quiz frame too, a mineral that doesn't split light is pure black. The one exception
+// is where the outline of another grain may lie over it.
 pub proof fn stays_black(scope: Microscope, questions: [Question], shot: Shot, pixel: Int) {
   require 0 <= pixel < scope.side * scope.side, shot.question < questions.size
+  require shot.view is :crossed
 
   spec asked = questions[shot.question].grain
   claim if draw(scope, questions, shot) returns frame

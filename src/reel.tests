@@ -1,6 +1,6 @@
 import random
 import ./minerals { Mineral }
-import ./samples { albite, garnet, olivine, scope_of }
+import ./samples { albite, biotite, garnet, magnetite, olivine, scope_of }
 
 fn questions_of(scope: Microscope, step: Step) -> List<Question> {
   var rng = random.new(1)
@@ -10,7 +10,7 @@ fn questions_of(scope: Microscope, step: Step) -> List<Question> {
 test "the stage turns smoothly, and pauses once for each question" {
   step: Step = each(1, 5, 18, 30)
   questions = questions_of(scope_of([garnet, olivine, albite]), step)
-  reel = shots(questions, step, 7)
+  reel = shots(questions, step, 7, has_plain: false)
   for number, shot in reel {
     expect shot.angle == number * step % 360
     expect shot.frame_count == if shot.is_pause { 7 } else { 1 }
@@ -28,7 +28,7 @@ test "the stage turns smoothly, and pauses once for each question" {
 test "the outline goes all the way around the grain, and a pause dims only the rest" {
   scope = scope_of([garnet, olivine, albite])
   questions = questions_of(scope, 30)
-  for shot in shots(questions, 30, 1) {
+  for shot in shots(questions, 30, 1, has_plain: false) {
     marked = draw(scope, questions, shot)
     plain = scope.frame(shot.angle, "Grain {shot.question + 1}")
     grain = questions[shot.question].grain
@@ -52,7 +52,8 @@ test "a grain that fills the view is outlined on the dial" {
   scope = scope_of([Mineral { ..garnet, grain_mm: 4 }])
   questions = questions_of(scope, 30)
   expect scope.slice.grains.size == 1 and questions.size == 1
-  expect draw(scope, questions, shots(questions, 30, 1)[0]).pixels[100 * 200 + 9] == dial.highlight
+  expect draw(scope, questions, shots(questions, 30, 1, has_plain: false)[0]).pixels[100 * 200 + 9]
+    == dial.highlight
 }
 
 test "the outline is a thin yellow line with a black border, so it shows against any color" {
@@ -64,4 +65,36 @@ test "the outline is a thin yellow line with a black border, so it shows against
 
   // It has faded out by the end of its reach, which would otherwise cut it off square.
   expect across.last() == white
+}
+
+test "each question begins with a whole plain turn, and the stage still never jumps" {
+  step: Step = each(1, 5, 18, 30)
+  questions = questions_of(scope_of([magnetite, biotite, albite]), step)
+  reel = shots(questions, step, 7, has_plain: true)
+  for number, shot in reel { expect shot.angle == number * step % 360 }
+  expect reel.filter(shot => shot.view is :crossed) == shots(questions, step, 7, has_plain: false)
+
+  turns = reel.chunks_by(shot => shot.question)
+  expect turns.size == 6
+  for turn in turns {
+    expect turn[..360 / step].all(
+      shot => shot.view is :plain and not shot.is_pause and shot.frame_count == 1
+    )
+    expect turn[360 / step..].all(shot => shot.view is :crossed)
+  }
+}
+
+test "a plain quiz frame repeats after a half turn, with its outline" {
+  side = each(200, 201)
+  scope = scope_of([magnetite, biotite, albite], side: side)
+  questions = questions_of(scope, 30)
+  for question in 0..questions.size {
+    frames = plain_turn(question, 60, 30).map(shot => draw(scope, questions, shot))
+    for pixel in 0..side * side {
+      if not stage.is_in_field(side, pixel % side, pixel / side) { continue }
+      for number in 0..6 {
+        expect frames[number + 6].pixels[side * side - 1 - pixel] == frames[number].pixels[pixel]
+      }
+    }
+  }
 }
