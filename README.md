@@ -29,10 +29,14 @@ retardation. So another mineral of your table, even one with proportion 0, *fits
 - It has the same kind of twins as the grain's own mineral. If the grain's retardation is none, twins
   can't be seen, and don't count.
 
+With `--plain`, its colors have to be alike too. Its `color` has to be within 32 of the `color` of the grain's own
+mineral in each of red, green and blue (0 to 255, with 32 included), and the same goes for `color_across`.
+
 If another mineral fits any grain, the key gets a last column, `Also accept`, which lists them in the sheet's
 order, and the command prints how many grains have several answers. The sheet doesn't say which they are.
 
-The rule goes by the numbers. An eye may confuse more, such as two pale colors of high order.
+The rule goes by the table's numbers. Tilt or an eye may confuse more: a tilted grain gets only part of the way
+to its `color_across`, and two pale colors of high order look alike.
 
 ## The table
 It's a CSV file in UTF-8, with commas between its cells and points in its numbers. Only the first four columns are needed.

@@ -8,11 +8,11 @@ import ./minerals { Mineral }
 import ./quiz { Question }
 import ./slice { Grain }
 
-pub fn text(scope: Microscope, questions: [Question], census: Census) -> Text {
+pub fn text(scope: Microscope, questions: [Question], census: Census, has_plain: Bool) -> Text {
   """
     ANSWER KEY
 
-    {answer_table(scope, questions)}
+    {answer_table(scope, questions, has_plain)}
     Mineral shares, from counting the {census.total.with_commas()} pixels in the field of view at 0°:
 
     {share_table(scope, census)}
@@ -25,12 +25,14 @@ fn answer(scope: Microscope, question: Question) -> Text {
   scope.slice.minerals[scope.slice.grains[question.grain].mineral].name
 }
 
-fn answer_table(scope: Microscope, questions: [Question]) -> Text {
+fn answer_table(scope: Microscope, questions: [Question], has_plain: Bool) -> Text {
   if questions.is_empty() { return "No grain was clear enough to ask about.\n" }
   var rows: List<List<Text>> = [
     ["Grain", "Mineral", "Pauses at", "Retardation", "Dark at (and every 90° after)"],
   ]
-  if look_alikes.question_count(scope.slice, questions) > 0 { rows[0].push("Also accept") }
+  if look_alikes.question_count(scope.slice, questions, has_plain) > 0 {
+    rows[0].push("Also accept")
+  }
 
   for index, question in questions {
     grain = scope.slice.grains[question.grain]
@@ -41,7 +43,7 @@ fn answer_table(scope: Microscope, questions: [Question]) -> Text {
       describe_retardation(grain.retardation),
       dark_angles(grain),
     ]
-    others = in_sheet_order(look_alikes.of(scope.slice, question))
+    others = in_sheet_order(look_alikes.of(scope.slice, question, has_plain))
     if not others.is_empty() { row.push(others.map(mineral => mineral.name).join(" or ")) }
     rows.push(row)
   }

@@ -12,7 +12,7 @@ test "the key gives the counted shares, beside the table's" {
   scope = scope_of([garnet, olivine, albite, Mineral { ..garnet, name: "Absent", proportion: 0 }])
   counted = census.of(scope)
   expect counted.counts == [5145, 7685, 12_618, 0]
-  expect text(scope, [], counted).ends_with("""
+  expect text(scope, [], counted, has_plain: false).ends_with("""
     Mineral shares, from counting the 25,448 pixels in the field of view at 0°:
 
     Mineral  Pixels  Share  In your table
@@ -28,7 +28,7 @@ test "the key names the mineral of the grain that each pause leaves undimmed" {
   scope = scope_of([garnet, olivine, albite], each(1..=3))
   var rng = random.new(1)
   questions = quiz.choose(edit rng, scope, 5, 6)
-  lines = text(scope, questions, census.of(scope)).lines()
+  lines = text(scope, questions, census.of(scope), has_plain: false).lines()
   for shot in reel.shots(questions, 5, 1, has_plain: false).filter(shot => shot.is_pause) {
     (marked, plain) = (reel.draw(scope, questions, shot), scope.frame(shot.angle))
     words = lines[3 + shot.question].words().list()
@@ -127,7 +127,7 @@ test "each row of the key describes its own question's grain" {
   scope = scope_of([garnet, olivine, albite])
   var rng = random.new(1)
   questions = quiz.choose(edit rng, scope, 5, 12)
-  lines = text(scope, questions, census.of(scope)).lines()
+  lines = text(scope, questions, census.of(scope), has_plain: false).lines()
   expect questions.size == 12
   for index, question in questions {
     grain = scope.slice.grains[question.grain]
@@ -177,7 +177,7 @@ test "the key accepts just the minerals that a student can't rule out by the she
   var rng = random.new(seed)
   scope = microscope.prepare(edit rng, similar_minerals(kinds), 200, thickness)
   questions = quiz.choose(edit rng, scope, 30, 12)
-  key = text(scope, questions, census.of(scope))
+  key = text(scope, questions, census.of(scope), has_plain: false)
   choices = papers.choices(student_sheet(scope.slice.minerals, thickness, questions.size))
   answers = papers.answers(key)
   for answer in answers {
@@ -193,4 +193,28 @@ test "the key accepts just the minerals that a student can't rule out by the she
   }
 
   expect key.contains("Also accept") == answers.any(answer => not answer.others.is_empty())
+}
+
+test "with plain light, another mineral has to be within 32 in each primary of both colors" {
+  (changed, gap) = (each(0..6), each(-33, -32, 32, 33))
+  values = List.filled_by(6, at => u8(if at == changed { 100 + gap } else { 100 }))
+  gray = Rgb { red: 100, green: 100, blue: 100 }
+  own = Mineral { ..olivine, color: gray, color_across: gray }
+  other = Mineral {
+    ..own,
+    name: "Other",
+    proportion: 0,
+    color: Rgb { red: values[0], green: values[1], blue: values[2] },
+    color_across: Rgb { red: values[3], green: values[4], blue: values[5] },
+  }
+
+  // Its colors are right, but it doesn't split light enough.
+  weak = Mineral { ..own, name: "Weak", proportion: 0, birefringence: 0.001 }
+  scope = scope_of([own, other, weak])
+  var rng = random.new(1)
+  questions = quiz.choose(edit rng, scope, 30, 1)
+  for has_plain in [false, true] {
+    expect papers.answers(text(scope, questions, census.of(scope), has_plain))[0].others.join(",")
+      == if has_plain and gap.abs() == 33 { "" } else { "Other" }
+  }
 }

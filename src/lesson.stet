@@ -60,13 +60,13 @@ pub fn save_quiz(folder: Path, scope: Microscope, questions: [Question], shots: 
 }
 
 // Call this last, so that a run that stops early leaves no key.txt.
-pub fn save_papers(folder: Path, scope: Microscope, questions: [Question]) {
+pub fn save_papers(folder: Path, scope: Microscope, questions: [Question], has_plain: Bool) {
   sheet = key.student_sheet(scope.slice.minerals, scope.slice.thickness, questions.size)
   io.save_new("{folder}/quiz.txt", sheet)
 
   counted = census.of(scope)
   io.save_new("{folder}/key.svg", key_map.svg(scope, questions, counted))
-  io.save_new("{folder}/key.txt", key.text(scope, questions, counted))
+  io.save_new("{folder}/key.txt", key.text(scope, questions, counted, has_plain))
 }
 
 // This doesn't sync the frame, since it's much quicker to sync hundreds of them at once.

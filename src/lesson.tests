@@ -14,7 +14,7 @@ fn save_all(folder: Path) {
   questions = quiz.choose(edit rng, scope, 30, 1)
   for view in View.all { _ = save_loop(folder, scope, 30, view) }
   _ = save_quiz(folder, scope, questions, reel.shots(questions, 30, 1, has_plain: false))
-  save_papers(folder, scope, questions)
+  save_papers(folder, scope, questions, has_plain: true)
 }
 
 test "a file that's put in the folder during the run is left alone" {
@@ -67,7 +67,7 @@ test "any table makes a lesson whose key fits its rock" (
   scope = microscope.prepare(edit rng, listed, side, thickness)
   questions = quiz.choose(edit rng, scope, step, 3)
   reserve_folder("out")
-  save_papers("out", scope, questions)
+  save_papers("out", scope, questions, has_plain: false)
 
   // The slice's rim, which is out of view, is 2.2% of it.
   map = io.read_text("out/key.svg")

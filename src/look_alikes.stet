@@ -1,31 +1,36 @@
 // Finds the minerals that a student can't rule out for a quiz grain.
 import ./light { Nanometers, Thickness }
 import ./minerals { Mineral, Twins }
+import ./picture { Rgb }
 import ./quiz { Question }
 import ./slice { Slice }
 
 // Returns the other minerals that fit the question's grain, in the table's order. That includes any
-// whose proportion is 0, since they're on the sheet too.
-pub fn of(slice: Slice, question: Question) -> List<Mineral> {
+// whose proportion is 0, since they're on the sheet too. With `has_plain`, the student has seen
+// the grain's colors as well.
+pub fn of(slice: Slice, question: Question, has_plain: Bool) -> List<Mineral> {
   spec asked = slice.grains[question.grain]
   spec answer = slice.minerals[asked.mineral]
   claim every mineral: Mineral {
     result.has(mineral)
       == (slice.minerals.has(mineral)
         and mineral.name != answer.name
-        and fits(mineral, slice.thickness, asked.retardation, answer.twins))
+        and fits(mineral, slice.thickness, asked.retardation, answer.twins)
+        and if has_plain { has_like_colors(mineral, answer) })
   }
 
   grain = slice.grains[question.grain]
   own = slice.minerals[grain.mineral]
   slice.minerals.filter(mineral => {
-    mineral.name != own.name and fits(mineral, slice.thickness, grain.retardation, own.twins)
+    mineral.name != own.name
+      and fits(mineral, slice.thickness, grain.retardation, own.twins)
+      and (not has_plain or has_like_colors(mineral, own))
   })
 }
 
 // Counts the questions that have more than one right answer.
-pub fn question_count(slice: Slice, questions: [Question]) -> Size {
-  questions.count(question => not of(slice, question).is_empty())
+pub fn question_count(slice: Slice, questions: [Question], has_plain: Bool) -> Size {
+  questions.count(question => not of(slice, question, has_plain).is_empty())
 }
 
 // Says whether a quiz grain with this retardation and these twins could be of this mineral.
@@ -42,6 +47,17 @@ fn fits(mineral: Mineral, thickness: Thickness, retardation: Nanometers, twins: 
 
   // Twins can't be seen in a grain that's always black.
   is_in_range and (retardation == 0 or mineral.twins == twins)
+}
+
+fn has_like_colors(mineral: Mineral, own: Mineral) -> Bool {
+  is_alike(mineral.color, own.color) and is_alike(mineral.color_across, own.color_across)
+}
+
+const most_color_gap = 32
+
+fn is_alike(color: Rgb, other: Rgb) -> Bool {
+  gaps = [Int(color.red) - other.red, Int(color.green) - other.green, Int(color.blue) - other.blue]
+  gaps.all(gap => gap.abs() <= most_color_gap)
 }
 
 // No right answer is marked wrong: a mineral fits whatever a quiz grain of its own could show.

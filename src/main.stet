@@ -67,7 +67,7 @@ fn make_lesson(options: Options, rock: [Mineral]) {
 
   quiz_frames = lesson.save_quiz(folder, scope, questions, shots)
   io.sync_tree(folder)
-  lesson.save_papers(folder, scope, questions)
+  lesson.save_papers(folder, scope, questions, options.plain)
 
   Console.print("Grew {scope.slice.grains.size.with_noun("grain", "grains")}.")
   Console.print("The loop has {loop_frames} frames.")
@@ -76,7 +76,7 @@ fn make_lesson(options: Options, rock: [Mineral]) {
     "The quiz has {questions.size.with_noun("question", "questions")} in {quiz_frames} frames."
   )
 
-  ambiguous = look_alikes.question_count(scope.slice, questions)
+  ambiguous = look_alikes.question_count(scope.slice, questions, options.plain)
   if ambiguous > 0 {
     Console.print("More than one mineral fits {ambiguous} of the quiz's grains.")
   }

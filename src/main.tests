@@ -532,3 +532,73 @@ test "--plain puts an outlined plain turn before each question's frames" with sc
     expect crossed.map(frame => frame.ppm()) == saved_files("crossed/quiz")
   })
 }
+
+test "plain light tells garnet from magnetite, and without it both are accepted" with scenarios {
+  with_tool(() => {
+    rows = "{columns},color\nGarnet,20,1,0,#f0c8c0\nMagnetite,15,1,0,#000000\nQuartz,65,2,0.009,\n"
+    if each(true, false) {
+      expect printed_for(rows, "--size 200 --questions 3 --plain") == """
+        Grew 54 grains.
+        The loop has 12 frames.
+        The plain loop has 12 frames.
+        The quiz has 3 questions in 51 frames.
+
+        """
+      expect not saved_text("key.txt").contains("Also accept")
+    } else {
+      expect printed_for(rows, "--size 200 --questions 3") == """
+        Grew 54 grains.
+        The loop has 12 frames.
+        The quiz has 3 questions in 15 frames.
+        More than one mineral fits 2 of the quiz's grains.
+
+        """
+      expect saved_others() == ["", "Magnetite", "Garnet"]
+    }
+  })
+}
+
+test "colors that are 32 apart are alike, and 33 apart in color_across aren't" with scenarios {
+  with_tool(() => {
+    rows = """
+      {columns},color,color_across
+      Garnet,50,1,0,,
+      Spinel,0,1,0,#DFDFDF,#dfdfdf
+      Quartz,50,2,0.009,,
+      Cordierite,0,2,0.009,,#deffff
+      """
+    expect printed_for(rows, "--size 200 --plain") == """
+      Grew 65 grains.
+      The loop has 12 frames.
+      The plain loop has 12 frames.
+      The quiz has 5 questions in 80 frames.
+      More than one mineral fits 2 of the quiz's grains.
+
+      """
+    for answer in papers.answers(saved_text("key.txt")) {
+      expect answer.others.join(",") == if answer.mineral == "Garnet" { "Spinel" } else { "" }
+    }
+  })
+}
+
+test "each color is compared with its own kind, and the retardation still has to fit"
+    with scenarios {
+  with_tool(() => {
+    rows = """
+      {columns},color,color_across
+      Biotite,100,1,0.036,#6b4423,#e8d8a0
+      Near,0,1,0.0272,#8b2443,#c8f880
+      Far,0,1,0.036,#6b4444,#e8d8a0
+      Swapped,0,1,0.036,#e8d8a0,#6b4423
+      """
+    expect printed_for(rows, "--size 200 --plain") == """
+      Grew 52 grains.
+      The loop has 12 frames.
+      The plain loop has 12 frames.
+      The quiz has 5 questions in 81 frames.
+      More than one mineral fits 1 of the quiz's grains.
+
+      """
+    expect saved_others() == ["", "", "", "", "Near"]
+  })
+}
