@@ -51,7 +51,7 @@ fn answer_table(scope: Microscope, questions: [Question], has_plain: Bool) -> Te
   unicode.format_table(rows, [:right, :left, :right])
 }
 
-fn in_sheet_order(minerals: [Mineral]) -> List<Mineral> {
+pub fn in_sheet_order(minerals: [Mineral]) -> List<Mineral> {
   minerals.sorted_by(mineral => unicode.name_key(mineral.name))
 }
 
@@ -90,6 +90,7 @@ pub fn student_sheet(
   minerals: [Mineral],
   thickness: light.Thickness,
   question_count: Size,
+  has_plain: Bool,
 ) -> Text {
   var rows: List<List<Text>> = [
     ["Mineral", "Birefringence", "Highest retardation", "Twins", "Share of the view"],
@@ -113,6 +114,10 @@ pub fn student_sheet(
 
     {unicode.format_table(rows, [])}
     """
+  if has_plain {
+    sheet += "\nIn plain light, with the upper filter out, the minerals have the colors in colors.svg.\n"
+  }
+
   if question_count > 0 {
     sheet += "\nWatch each outlined grain turn, and name its mineral when the stage pauses.\n"
     sheet += "An outlined grain shows from {quiz.least_percent}% to 100% of its mineral's highest retardation.\n"

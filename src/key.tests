@@ -102,7 +102,7 @@ test "twins have an angle each, and a mineral that doesn't split light has all o
 }
 
 test "the students' sheet lists the minerals by name, with a blank for each answer" {
-  expect student_sheet([garnet, olivine, albite], 30, 2) == """
+  expect student_sheet([garnet, olivine, albite], 30, 2, has_plain: false) == """
     QUIZ
 
     This slice is 30 µm thick, and lies between crossed filters. It may have the minerals below.
@@ -178,7 +178,8 @@ test "the key accepts just the minerals that a student can't rule out by the she
   scope = microscope.prepare(edit rng, similar_minerals(kinds), 200, thickness)
   questions = quiz.choose(edit rng, scope, 30, 12)
   key = text(scope, questions, census.of(scope), has_plain: false)
-  choices = papers.choices(student_sheet(scope.slice.minerals, thickness, questions.size))
+  choices =
+    papers.choices(student_sheet(scope.slice.minerals, thickness, questions.size, has_plain: false))
   answers = papers.answers(key)
   for answer in answers {
     own = choices.first_where(choice => choice.mineral == answer.mineral) else panic("it's listed")

@@ -2,6 +2,7 @@
 import file_details
 import io
 import ./census
+import ./color_chart
 import ./key
 import ./key_map
 import ./microscope { Microscope, View }
@@ -61,8 +62,11 @@ pub fn save_quiz(folder: Path, scope: Microscope, questions: [Question], shots: 
 
 // Call this last, so that a run that stops early leaves no key.txt.
 pub fn save_papers(folder: Path, scope: Microscope, questions: [Question], has_plain: Bool) {
-  sheet = key.student_sheet(scope.slice.minerals, scope.slice.thickness, questions.size)
+  sheet = key.student_sheet(scope.slice.minerals, scope.slice.thickness, questions.size, has_plain)
   io.save_new("{folder}/quiz.txt", sheet)
+  if has_plain {
+    io.save_new("{folder}/colors.svg", color_chart.svg(scope.slice.minerals))
+  }
 
   counted = census.of(scope)
   io.save_new("{folder}/key.svg", key_map.svg(scope, questions, counted))

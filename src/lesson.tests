@@ -19,8 +19,15 @@ fn save_all(folder: Path) {
 
 test "a file that's put in the folder during the run is left alone" {
   reserve_folder("out")
-  name =
-    each("key.txt", "key.svg", "quiz.txt", "loop/00011.ppm", "plain/00011.ppm", "quiz/00000.ppm")
+  name = each(
+    "key.txt",
+    "key.svg",
+    "quiz.txt",
+    "colors.svg",
+    "loop/00011.ppm",
+    "plain/00011.ppm",
+    "quiz/00000.ppm",
+  )
   Fs.files["out/{name}"] = copy "mine".bytes
   expect save_all("out") fails io.Error { reason: :exists, .. }
   expect Fs.files["out/{name}"] == "mine".bytes

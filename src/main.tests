@@ -602,3 +602,53 @@ test "each color is compared with its own kind, and the retardation still has to
     expect saved_others() == ["", "", "", "", "Near"]
   })
 }
+
+test "--plain gives the students a chart and a line about it, and keeps the map and shares"
+    with scenarios {
+  with_tool(() => {
+    _ = printed_for(colored_rock, "--size 200 --plain")
+    expect papers.charted_colors(saved_text("colors.svg"))
+      == ["Hornblende #46744a #c5c67c", "Magnetite #000000 #000000", "Quartz #ffffff #ffffff"]
+
+    expect run_command("rock.csv -o crossed --size 200 --step 30 --pause 1").exit_code == 0
+    expect read_file_bytes("crossed/colors.svg") is none and saved_files("crossed/plain").is_empty()
+    for name in ["key.svg", "key.txt"] {
+      expect scenarios.read_file("crossed/{name}") == saved_text(name)
+    }
+
+    line =
+      "\nIn plain light, with the upper filter out, the minerals have the colors in colors.svg.\n"
+    expect saved_text("quiz.txt").count(line) == 1
+    expect scenarios.read_file("crossed/quiz.txt") == saved_text("quiz.txt").replace(line, "")
+  })
+}
+
+test "with --plain too, a run that fails at any point leaves no key without its lesson"
+    with scenarios {
+  set_time_limit(120s)
+  with_tool(() => {
+    tiny = "rock.csv --size 200 --step 30 --questions 1 --pause 1 --plain"
+    expect run_command("{tiny} -o whole").exit_code == 0
+    change = each(0..150)
+    scenarios.main_host().edit_disk(disk => {
+      expect disk.changes_tried <= 150  // So each of a run's changes has its turn to fail.
+      disk.failing_changes = [change]
+    })
+
+    result = run_command("{tiny} -o out")
+    if result.exit_code != 0 {
+      expect result.exit_code == 3 and result.stdout == ""
+      expect result.stderr.contains("the lesson is incomplete")
+    }
+
+    if result.exit_code == 0 or read_file_bytes("out/key.txt") is not none {
+      for name in ["key.txt", "key.svg", "quiz.txt", "colors.svg"] {
+        expect read_file_bytes("out/{name}") == read_file_bytes("whole/{name}")
+      }
+
+      for folder in ["loop", "plain", "quiz"] {
+        expect saved_files("out/{folder}") == saved_files("whole/{folder}")
+      }
+    }
+  })
+}

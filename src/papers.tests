@@ -1,4 +1,5 @@
-// Reads the sheet, the key and its map back from their text, with none of the code that wrote them.
+// Reads the sheet, the chart, the key and its map from their text, with none of the code that wrote
+// them.
 
 pub data Answer { number: Int, mineral: Text, pause: Int, retardation: Int, others: List<Text> }
 pub data Choice { mineral: Text, highest: Int, twins: Text }
@@ -80,4 +81,37 @@ pub fn mapped_minerals(svg: Str) -> Map<(Int, Int), Text> {
 
 pub fn boundaries(svg: Str) -> Set<(Int, Int)> {
   Set.of(places(between(between(svg, "<path fill='black'", "/>"), " d='", "'")))
+}
+
+// Returns each row's name, and then the colors that are under "Length level" and "Length upright".
+pub fn charted_colors(svg: Str) -> List<Text> {
+  lines = svg.lines()
+  lefts = ["Length level", "Length upright"].map(heading => {
+    attribute(lines.first_where(line => line.contains(">{heading}<")) else panic("no heading"), "x")
+  })
+
+  var rows = List<Text>(), bottom = 0
+  for line in lines.filter(line => line.contains("</text><rect")) {
+    var row: Text = between(line, ">", "<")
+
+    // No character is wider than the font is high.
+    expect attribute(line, "x") + attribute(svg, "font-size") * row.char_count() < lefts[0]
+    above = bottom
+    for left in lefts {
+      swatch = between(line, "<rect x='{left}'", "/>")
+      bottom = attribute(swatch, "y") + attribute(swatch, "height")
+      expect above
+        < attribute(swatch, "y")
+        < attribute(line, "y")
+        < bottom
+        < attribute(svg, "height")
+      expect left + attribute(swatch, "width") < page_width(svg)
+      expect swatch.contains("stroke='black'")
+      row.add(" {between(swatch, "fill='", "'")}")
+    }
+
+    rows.push(row)
+  }
+
+  rows
 }
