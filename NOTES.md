@@ -30,6 +30,8 @@ None.
 
 ## Other rules
 - The quiz pauses by repeating a frame, so any player will pause there.
+- In a quiz of over 100,000 frames, which takes `--plain` and nearly the largest options, every frame's
+  name has six digits, so that the names still sort in order.
 - A seed may grow another rock at another size.
 - The key's dark angles are exact, and may fall between frames.
 - A table with semicolons, decimal commas, percent signs or an encoding other than UTF-8 is refused.

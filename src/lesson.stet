@@ -26,7 +26,7 @@ pub fn reserve_folder(folder: Path) {
 
 // Saves one whole turn, and returns the number of frames.
 pub fn save_loop(folder: Path, scope: Microscope, step: Step, view: View) -> Int {
-  claim before save_frame(_, number, ppm) {
+  claim before save_frame(_, number, _, ppm) {
     0 <= number * step < 360 and ppm == scope.frame(number * step, view: view).ppm()
   }
 
@@ -39,7 +39,7 @@ pub fn save_loop(folder: Path, scope: Microscope, step: Step, view: View) -> Int
 
   io.make_folders(frames)
   for number in 0..360 / step {
-    save_frame(frames, number, scope.frame(number * step, view: view).ppm())
+    save_frame(frames, number, 360 / step, scope.frame(number * step, view: view).ppm())
   }
 
   360 / step
@@ -48,11 +48,12 @@ pub fn save_loop(folder: Path, scope: Microscope, step: Step, view: View) -> Int
 // Saves the quiz's frames, and returns how many there are.
 pub fn save_quiz(folder: Path, scope: Microscope, questions: [Question], shots: [Shot]) -> Int {
   io.make_folders("{folder}/quiz")
+  total = shots.sum(shot => shot.frame_count)
   var saved = 0
   for shot in shots {
     ppm = reel.draw(scope, questions, shot).ppm()
     for _ in 0..shot.frame_count {
-      save_frame("{folder}/quiz", saved, ppm)
+      save_frame("{folder}/quiz", saved, total, ppm)
       saved += 1
     }
   }
@@ -74,6 +75,12 @@ pub fn save_papers(folder: Path, scope: Microscope, questions: [Question], has_p
 }
 
 // This doesn't sync the frame, since it's much quicker to sync hundreds of them at once.
-fn save_frame(folder: Path, number: Int, ppm: [u8]) {
-  io.create_new("{folder}/{number.zero_pad(5)}.ppm", none).add(ppm)
+fn save_frame(folder: Path, number: Int, total: Int, ppm: [u8]) {
+  io.create_new("{folder}/{frame_name(number, total)}", none).add(ppm)
+}
+
+// All of a folder's names are equally long, so that a player that sorts them keeps their order.
+fn frame_name(number: Int, total: Int) -> Text {
+  digits = max("{total - 1}".size, 5)
+  "{number.zero_pad(digits)}.ppm"
 }

@@ -96,3 +96,12 @@ test "any table makes a lesson whose key fits its rock" (
     expect inside.size >= 113  // A circle that's 12 wide.
   }
 }
+
+test "frames' names have five digits, unless they need six to sort in order" {
+  expect frame_name(0, 1) == "00000.ppm" and frame_name(99_999, 100_000) == "99999.ppm"
+  expect frame_name(0, 100_001) == "000000.ppm"
+
+  // No quiz is longer than this.
+  total = 99 * (360 + 180 + 600)
+  expect List.filled_by(total, number => frame_name(number, total)).is_sorted()
+}
