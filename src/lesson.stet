@@ -39,9 +39,12 @@ pub fn save_loop(folder: Path, scope: Microscope, step: Step, view: View) -> Int
 
   io.make_folders(frames)
   for number in 0..360 / step {
+    invariant save_frame.calls.size == number
+
     save_frame(frames, number, 360 / step, scope.frame(number * step, view: view).ppm())
   }
 
+  prove 360 / step * step == 360 by { cases step }
   360 / step
 }
 

@@ -87,6 +87,8 @@ const brightness_by_degree: List<Level> =
 
 // Returns a crystal's tint in plain light, when its length is this many degrees from level.
 pub fn plain_tint(color: Rgb, color_across: Rgb, cut: Cut, degrees: Int) -> Tint {
+  claim if color == picture.black and color_across == picture.black { result == no_light }
+
   part = level(sine_squared_by_degree[degrees.floor_mod(180)] * cut)
   Tint {
     red: mix(color.red, color_across.red, part),

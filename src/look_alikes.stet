@@ -16,7 +16,10 @@ pub fn of(slice: Slice, question: Question, has_plain: Bool) -> List<Mineral> {
       == (slice.minerals.has(mineral)
         and mineral.name != answer.name
         and fits(mineral, slice.thickness, asked.retardation, answer.twins)
-        and if has_plain { has_like_colors(mineral, answer) })
+        and if has_plain {
+          is_alike(mineral.color, answer.color)
+            and is_alike(mineral.color_across, answer.color_across)
+        })
   }
 
   grain = slice.grains[question.grain]
@@ -56,6 +59,11 @@ fn has_like_colors(mineral: Mineral, own: Mineral) -> Bool {
 const most_color_gap = 32
 
 fn is_alike(color: Rgb, other: Rgb) -> Bool {
+  claim result
+    == (-32 <= color.red - other.red <= 32
+      and -32 <= color.green - other.green <= 32
+      and -32 <= color.blue - other.blue <= 32)
+
   gaps = [Int(color.red) - other.red, Int(color.green) - other.green, Int(color.blue) - other.blue]
   gaps.all(gap => gap.abs() <= most_color_gap)
 }
