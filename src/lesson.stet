@@ -44,7 +44,7 @@ pub fn save_loop(folder: Path, scope: Microscope, step: Step, view: View) -> Int
     save_frame(frames, number, 360 / step, scope.frame(number * step, view: view).ppm())
   }
 
-  prove 360 / step * step == 360 by { cases step }
+  prove 360 / step * step == 360
   360 / step
 }
 

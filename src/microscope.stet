@@ -175,7 +175,6 @@ pub proof fn plain_repeats_every_half_turn(
   if scope.color_at(angle, pixel, :plain) returns first
       and scope.color_at(later, moved, :plain) returns second {
     prove second == first
-    prove if stage.is_in_field(side, column, row) { first is not none }
   }
 }
 

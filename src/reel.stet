@@ -276,8 +276,6 @@ proof fn marks_turn(scope: Microscope, angle: Angle, grain: u32, column: Int, ro
     second[moved] == first[pixel] and after[moved]?.squared() == before[pixel]?.squared()
   }
 
-  stage.is_in_picture(side, column, row)
-  stage.is_in_picture(side, side - 1 - row, column)
   stage.field_has_margin(side, column, row)
   microscope.grains_turn(scope, angle, column, row)
   if stage.is_in_field(side, column, row)
@@ -337,7 +335,6 @@ pub proof fn plain_repeats_every_half_turn(
 
   stage.is_in_picture(side, column, row)
   stage.is_in_picture(side, side - 1 - row, column)
-  stage.is_in_picture(side, side - 1 - column, side - 1 - row)
   prove stage.turned(halfway.angle, 90) == later.angle
   prove stage.is_in_field(side, side - 1 - row, column) == stage.is_in_field(side, column, row)
   microscope.plain_repeats_every_half_turn(
