@@ -24,9 +24,19 @@ Plagioclase,12,3,0.009,striped,blocky,0.3
 Quartz,35,4,0.009,none,irregular,0.25
 """
 
+COLORED_SCHIST = """name,proportion,order,birefringence,twins,shape,grain_mm,color,color_across
+Garnet,10,1,0,none,blocky,0.9,#f0c8c0,
+Magnetite,3,1,0,none,blocky,0.2,#000000,
+Biotite,15,2,0.045,none,lath,0.3,#6b4423,#e8d8a0
+Muscovite,25,2,0.040,none,lath,0.3,,
+Plagioclase,12,3,0.009,striped,blocky,0.3,,
+Quartz,35,4,0.009,none,irregular,0.25,,
+"""
+
 
 def run(*arguments, table="rock.csv"):
-    subprocess.run([os.environ["PROGRAM"], table, *arguments], check=True)
+    command = [os.environ["PROGRAM"], table, *arguments]
+    return subprocess.run(command, check=True, stdout=subprocess.PIPE, text=True).stdout
 
 
 def frames(folder):
@@ -104,13 +114,69 @@ def check_known_lesson():
     ]
 
 
+def check_colors_change_nothing():
+    """Without --plain, the colored schist makes the known lesson, file for file."""
+    run("--out", "colored", "--size", "400", "--step", "30", "--pause", "1", "--questions", "12",
+        table="colored.csv")
+    known, colored = (sorted(Path(folder).rglob("*")) for folder in ["known", "colored"])
+    assert [path.parts[1:] for path in known] == [path.parts[1:] for path in colored]
+    assert digest(filter(Path.is_file, known)) == digest(filter(Path.is_file, colored))
+
+
+def check_plain_lesson():
+    side = 400
+    printed = run("--out", "plain", "--size", "400", "--step", "15", "--pause", "2", "--questions", "12",
+                  "--plain", table="colored.csv")
+    assert printed == ("Grew 196 grains.\nThe loop has 24 frames.\nThe plain loop has 24 frames.\n"
+                       "The quiz has 12 questions in 410 frames.\n")
+    assert digest(frames("plain/loop")[::2]) == digest(frames("known/loop"))
+    assert len(frames("plain/quiz")) == 410
+
+    # The map tells each pixel's mineral in plain light too.
+    loop = [read_ppm(path, side) for path in frames("plain/plain")]
+    areas = mapped_pixels("plain")
+    seen = {name: {color(loop[0], side, x, y) for x, y in area} for name, area in areas.items()}
+    assert seen["Magnetite"] == {bytes(3)}
+    assert max(seen["Garnet"]) == bytes.fromhex("f0c8c0")
+    assert all(red == green == blue for red, green, blue in seen["Plagioclase"])
+    assert all(red > green > blue for red, green, blue in seen["Biotite"])
+
+    # Only biotite has two colors, so only it changes in a quarter turn.
+    for name, area in areas.items():
+        assert all(color(loop[0], side, x, y) == color(loop[12], side, side - 1 - x, side - 1 - y)
+                   for x, y in area)
+        assert (name == "Biotite") == any(
+            color(loop[0], side, x, y) != color(loop[6], side, side - 1 - y, x) for x, y in area)
+
+    assert [text.text for text in ElementTree.parse("plain/colors.svg").iterfind("{*}text")] == [
+        "Length level", "Length upright", *sorted(areas),
+    ]
+
+
+def check_sample_rocks():
+    for name in ["gabbro", "granite"]:
+        table = Path(__file__).resolve().parent.parent / "rocks" / f"{name}.csv"
+        run("--out", name, "--size", "200", "--step", "30", "--plain", table=table)
+        swatches = ElementTree.parse(f"{name}/colors.svg").iterfind("{*}rect[@stroke]")
+        assert len({swatch.get("fill") for swatch in swatches}) >= 4
+
+
 def check_largest_picture():
     run("--out", "large", "--size", "2160", "--step", "30", "--questions", "1", "--pause", "1")
     assert len([read_ppm(path, 2160) for path in frames("large/loop")]) == 12
 
+    run("--out", "large_plain", "--size", "2160", "--step", "30", "--questions", "1", "--pause", "1",
+        "--plain")
+    assert len([read_ppm(path, 2160) for path in frames("large_plain/plain")]) == 12
+    assert digest(frames("large_plain/quiz")[12:]) == digest(frames("large/quiz"))
+
 
 Path("rock.csv").write_text(ROCK)
+Path("colored.csv").write_text(COLORED_SCHIST)
 check_usual_lesson()
 check_runs_repeat()
 check_known_lesson()
+check_colors_change_nothing()
+check_plain_lesson()
+check_sample_rocks()
 check_largest_picture()
