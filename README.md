@@ -7,19 +7,31 @@ grain or stripe goes dark four times a turn. It saves a loop of frames, a quiz a
     stet build -o tmp/rockslice
     tmp/rockslice rocks/gabbro.csv --out tmp/gabbro
     tmp/rockslice rocks/granite.csv --out tmp/granite --seed 7 --questions 8 --size 400
+    tmp/rockslice rocks/granite.csv --out tmp/both --plain
 
 The folder has to be new or empty. With the usual options, a lesson takes a few seconds and about
-350 MB, and the same table and options always make the same one.
+350 MB, or 830 MB with `--plain`. The same table and options always make the same one.
 
 | File | What it is |
 |-|-|
 | loop/00000.ppm, … | One clockwise turn. The view is 4 mm across, and the filters are level and upright. |
+| plain/00000.ppm, … | With `--plain`, the same turn in plain light. |
 | quiz/00000.ppm, … | For each question, a grain is outlined, the stage turns at least a quarter from its last stop, and it pauses where the grain's color shows best. |
 | quiz.txt | A sheet for the students, with the minerals to choose from. |
+| colors.svg | With `--plain`, a chart for the students of each mineral's two colors. |
 | key.txt | Each grain's mineral, retardation and dark angles, any other right answers, and each mineral's share of the pixels. |
 | key.svg | A map of the pixels that were counted, with the quiz's grains numbered. |
 
 Play the frames at about 12 a second, in any player or video encoder that takes numbered pictures.
+
+## Plain light
+`--plain` also shows the slice with the upper filter out, where each mineral has the colors that your table
+gives it. A grain has its `color` when its length lies level, and goes toward its `color_across` as it turns
+upright. It gets as far as the part of its mineral's birefringence that it shows, so a grain that's cut to show
+none never changes. Twins don't show, and the thickness makes no difference.
+
+Each question then begins with one whole turn in plain light, with its grain outlined. The crossed pictures,
+the quiz's grains, the map and the shares are the same as without the option.
 
 ## When more than one answer is right
 The sheet tells students that an outlined grain shows from 60% to 100% of its mineral's highest
@@ -69,6 +81,7 @@ different colors needs a birefringence above 0.
 | `--step` | 5 | Degrees for each frame. It has to divide 90, and be at most 30. |
 | `--questions` | 5 | Up to 99. If too few grains are clear enough, it warns and asks fewer. |
 | `--pause` | 24 | The frames in each pause, up to 600. |
+| `--plain` | off | Adds plain light. That's 360 ÷ step more frames for the loop, and as many for each question. |
 
 It exits with 2 for a bad table or option or a folder that isn't empty, and with 3 if it can't save.
 
@@ -80,13 +93,14 @@ It exits with 2 for a bad table or option or a folder that isn't empty, and with
 - **Semicolons, decimal commas, percent signs and other encodings are refused,** and so are tabs between
   cells. Save the table as UTF-8 with commas, and write `0.009` and `44`, not `0,009` or `44%`.
 - **Nothing checks for disk room.** A frame takes 3 bytes for each pixel, and the largest options come to
-  about a terabyte. If the disk fills up, the run stops with 3. Delete its folder before you try again.
+  about a terabyte, or 1.5 with `--plain`. If the disk fills up, the run stops with 3. Delete its folder before
+  you try again.
 
 ## What's proved, and what's tested
 These are proved for every slice, size and angle, whenever the program doesn't panic. They take as given
 where the round field of view is, and which grain lies under each of its pixels. Both are only tested.
 
-In the loop's pictures:
+In the crossed loop's pictures:
 - After a quarter turn, the field of view is the same picture turned by a quarter, pixel for pixel.
 - Every pixel of a mineral whose birefringence is 0 is pure black.
 - Each mineral's count is the number of pixels that show it at 0°. Each pixel of the view is counted once,
@@ -95,28 +109,36 @@ In the loop's pictures:
   shows, to the nearest nanometer, and its tint is worked out from that same retardation. That the tint
   is the right color, and reaches the pixels, is only tested.
 
+In the plain loop's pictures:
+- After a half turn, the field of view is the same picture turned by 180°, pixel for pixel.
+- Every pixel of an opaque mineral is pure black.
+- Each pixel takes its color from the same place in the same grain as it does in the crossed view.
+  That the color is the right mix of the table's two is only tested.
+
 In the quiz's pictures, with their outline and dimming:
-- The field of view repeats after a quarter turn in the same way, for the same question and dimming.
-- The grain that's asked about looks exactly as it does in the loop, and every pixel that's above, below
-  or beside it is the outline's yellow.
+- The field of view repeats in the same way, for the same question and dimming: after a quarter turn between
+  crossed filters, and after a half turn in plain light.
+- The grain that's asked about looks exactly as it does in that view's loop, and every pixel that's above,
+  below or beside it is the outline's yellow.
 - The outline reaches no more than 3 pixels plus 1/240 of the picture across or down from that grain.
   Beyond it, the view is the loop's, dimmed to about 40% to 50% in a pause.
-- A mineral whose birefringence is 0 is pure black, except within that reach of another grain that's
-  being asked about.
+- A mineral whose birefringence is 0 is pure black between crossed filters, and an opaque one is in plain
+  light, except within that reach of another grain that's being asked about.
 
-In the quiz's plan, each question has one pause, in order, of the length that you asked for. Every quiz
-grain is checked, on each run, to hold a circle that's at least 12 pixels and 1/30 of the picture wide at
-the angle of its pause. It's proved that no grain is chosen without passing that check. That the quiz
-finds enough grains, that their twins can be seen, and that it saves its frames by that plan, is only tested.
+In the quiz's plan, each question has one pause, in order, of the length that you asked for. No pause is
+in plain light, and without `--plain` no frame is. Every quiz grain is checked, on each run, to hold a circle
+that's at least 12 pixels and 1/30 of the picture wide at the angle of its pause. It's proved that no grain is
+chosen without passing that check. That the quiz finds enough grains, that their twins can be seen, that each
+question begins with a whole plain turn and no jump, and that it saves its frames by that plan, is only tested.
 
-The other minerals that are found for a grain are exactly those of the table that fit it, by the rule above.
-They're told apart by name, and refusing a name that's listed twice is only tested.
+The other minerals that are found for a grain are exactly those of the table that fit it, by the rule above,
+with or without `--plain`. They're told apart by name, and refusing a name that's listed twice is only tested.
 A mineral fits every grain of its own that shows at least 60% of its birefringence, however the numbers round.
 That the quiz asks only about such grains, or black ones, is only tested. So are printing the other minerals
 in the key, in the sheet's order, and the count that the command prints.
 
-Each frame that the loop sends to be saved is the picture at its number times the step, and a PPM has exactly
-its picture's pixels. The sheet and the key are saved only after every frame has been synced to the disk, so
+Each frame that a loop sends to be saved is the picture at its number times the step, and a PPM has exactly
+its picture's pixels. The sheet, chart and key are saved only after every frame has been synced to the disk, so
 a power cut can't leave a key without its frames.
 
 The compiler checks that the program only reads files and makes new ones, so it can't replace or remove one
@@ -129,6 +151,9 @@ The rest is only tested:
   That no gap is in view is also checked at each pixel that's drawn.
 - The colors, against named points of the Michel-Lévy chart, the published CIE observer and the plain
   formula for each pixel, but not against photographs.
+- That the table's colors change nothing without `--plain`, and that the option changes no crossed picture,
+  quiz grain, map or share.
+- That colors.svg has the table's colors, and gives nothing else away.
 - That a pause lights its grain, and that the dial's angle, ticks, caption and scale bar are right.
 - That the saved files agree. The tests read them as a student would: a frame's number and angle are the
   key's, and its outline is around the grain that has that number on the map. That grain has the key's

@@ -457,6 +457,12 @@ test "the help names the table's columns" with scenarios {
   })
 }
 
+test "the help gives --plain, its columns and its disk room" with scenarios {
+  with_tool(() => {
+    expect run_command("--help").stdout.contains(each("\n  --plain ", "color_across", "830 MB"))
+  })
+}
+
 const colored_rock = """
   {columns},twins,color,color_across
   Magnetite,20,1,0,,#000000,
