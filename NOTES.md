@@ -1,7 +1,9 @@
 # Notes
 
 ## Open questions about the spec
-None.
+- The ticket for `--ask` passes over dull grains and hidden twins, but not a grain that's too small or
+  thin to see clearly. Rule 3 forbids asking about one, so it's passed over too, even if it covers the
+  most pixels, and if that leaves no grain, you get the warning. Should `--ask` be let off rule 3?
 
 ## Rules that must always hold
 1. Between crossed filters, every grain looks exactly the same after a quarter turn, so the loop has
@@ -27,6 +29,9 @@ None.
 11. Without `--plain`, the table's colors change nothing in a lesson. With it, the crossed pictures,
     quiz grains, map and shares are the same as without it.
 12. The students' papers, quiz.txt and colors.svg, give away nothing about the grains or proportions.
+13. With `--ask`, either the quiz asks about that mineral or I'm warned that it doesn't, and never both.
+14. `--ask` changes the last question at most. The other questions, the loops, the students' papers and
+    the shares are the same as without it.
 
 ## Other rules
 - The quiz pauses by repeating a frame, so any player will pause there.
@@ -49,9 +54,13 @@ None.
 - A pixel on a dark boundary line counts for the grain that it's in.
 - The quiz asks about one grain of each mineral, in a random order, before it repeats a mineral. It
   never repeats a grain, and skips one that shows less than 60% of its mineral's birefringence.
+  `--ask` may then replace the last question. It never adds one, even to a quiz that's short or empty.
 - The quiz also skips a twinned grain unless each of its sets of layers plainly covers about a third
   of the smallest circle that counts as clear: 100 pixels at the usual size.
-- A mineral that has no suitable grain isn't asked about, and there's no warning if others fill the quiz.
+- A mineral that has no suitable grain isn't asked about, and there's no warning if others fill the quiz,
+  unless `--ask` names it.
+- Two names are the same mineral, in the table or for `--ask`, if they differ only in case, in spaces at
+  either end, or in how an accented letter is encoded.
 - On a twinned grain, the quiz pauses where the set of layers that covers more of it is brightest.
 - A question's turn in plain light starts at the angle of its first crossed frame, so the stage never
   jumps. It has the question's caption and outline, and nothing is dimmed.
