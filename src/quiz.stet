@@ -2,6 +2,7 @@
 import random
 import ./light
 import ./microscope { Microscope }
+import ./slice { Grain }
 import ./stage { Angle, PictureSide, Step }
 
 pub type QuestionCount = Int where 1 <= it <= 99
@@ -79,17 +80,59 @@ pub fn choose(
 fn candidates_by_mineral(edit rng: random.Rng, scope: Microscope) -> List<List<u32>> {
   var candidates = List.filled(scope.slice.minerals.size, List<u32>())
   for index, grain in scope.slice.grains {
-    is_typical = grain.cut >= F64(least_percent) / 100.0
-      or scope.slice.minerals[grain.mineral].birefringence == 0.0
-    if is_typical { candidates[grain.mineral].push(u32(index)) }
+    if is_typical(scope, grain) { candidates[grain.mineral].push(u32(index)) }
   }
 
   for edit grains in candidates { rng.shuffle(edit grains) }
   candidates
 }
 
-// Takes grains from the list until it finds one that's large enough, and shows any twins that it
-// has.
+fn is_typical(scope: Microscope, grain: Grain) -> Bool {
+  grain.cut >= F64(least_percent) / 100.0
+    or scope.slice.minerals[grain.mineral].birefringence == 0.0
+}
+
+// The mineral is given by its position in the table. Only a grain's own mineral counts, and not
+// others that fit it.
+pub fn asks_about(scope: Microscope, questions: [Question], mineral: Size) -> Bool {
+  questions.any(question => scope.slice.grains[question.grain].mineral == mineral)
+}
+
+// If no question is about the mineral, gives the last one to its largest suitable grain. If it has
+// no such grain, the questions stay as they are.
+pub fn include_mineral(
+  edit questions: List<Question>,
+  scope: Microscope,
+  step: Step,
+  mineral: Size,
+) {
+  if questions.is_empty() or asks_about(scope, questions, mineral) { return }
+
+  last = questions.size - 1
+  from = questions[..last].last()?.pause else 0
+  var grains = candidates_by_area(scope, mineral)
+  if next_question(scope, scope.slice.main_directions(), edit grains, from, step)
+      is some(question) {
+    questions[last] = question
+  }
+}
+
+// Returns the mineral's typical grains, ending with the one that covers the most pixels at 0°. Of
+// two that tie, the one whose first pixel comes first is nearer the end.
+fn candidates_by_area(scope: Microscope, mineral: Size) -> List<u32> {
+  // The map keeps the grains in the order of their first pixels, and the sort is stable.
+  var areas = Map<u32, Int>()
+  for shown in scope.grains_at(0) {
+    index = shown else continue
+    grain = scope.slice.grains[index]
+    if grain.mineral == mineral and is_typical(scope, grain) { areas.increment(index) }
+  }
+
+  areas.keys().reversed().sorted_by(index => areas[index])
+}
+
+// Takes grains from the end of the list until it finds one that's large enough, and shows any twins
+// that it has.
 fn next_question(
   scope: Microscope,
   directions: [Int],

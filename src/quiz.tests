@@ -1,5 +1,5 @@
 import ./minerals { Mineral }
-import ./samples { albite, garnet, olivine, scope_of }
+import ./samples { albite, biotite, garnet, olivine, scope_of }
 
 fn chosen(scope: Microscope, wanted: QuestionCount, step: Step = 5) -> List<Question> {
   var rng = random.new(1)
@@ -143,4 +143,103 @@ test "orthoclase whose twin can't be seen, and so looks like quartz, isn't asked
     .filter(cell => cell.grain == question.grain and cell.clarity > 127)
   expect cells.count(cell => cell.twin_part == 0) > 0
   expect cells.count(cell => cell.twin_part == 255) > 0
+}
+
+fn including(
+  scope: Microscope,
+  take questions: List<Question>,
+  mineral: Size,
+  step: Step = 5,
+) -> List<Question> {
+  include_mineral(edit questions, scope, step, mineral)
+  questions
+}
+
+// The rule for --ask, done slowly: tries every grain of the mineral, and keeps the best so far.
+fn best_grain(scope: Microscope, mineral: Size, from: Angle, step: Step) -> u32? {
+  (shown, directions) = (scope.grains_at(0), scope.slice.main_directions())
+  var best: u32? = none, best_area = 0, best_start = 0
+  for index, grain in scope.slice.grains {
+    if grain.mineral != mineral { continue }
+    if grain.cut < 0.6 and scope.slice.minerals[mineral].birefringence > 0.0 { continue }
+    pause = pause_after(from, directions[index], step)
+    (column, row) = stage.pixel_over(scope.side, pause, grain.core)
+    question = Question { grain: u32(index), pause, column, row }
+    if hides_its_twins(scope, question) or not has_room(scope, question) { continue }
+
+    area = shown.count(seen => seen == question.grain)
+    start = shown.find(question.grain) else panic("a grain that has room is in view")
+    if area > best_area or (area == best_area and start < best_start) {
+      (best, best_area, best_start) = (question.grain, area, start)
+    }
+  }
+
+  best
+}
+
+fn four_minerals(seed: Int) -> Microscope {
+  scope_of([garnet, Mineral { ..olivine, twins: :simple, order: 4 }, albite, biotite], seed)
+}
+
+test "a mineral that was left out gets the last question, and one that wasn't changes nothing" {
+  scope = four_minerals(each(1..=8))
+  (wanted, step) = each((1, 30), (2, 10), (3, 5))
+  before = chosen(scope, wanted, step)
+  for mineral in 0..4 {
+    after = including(scope, before, mineral, step)
+    from = if wanted == 1 { 0 } else { before[wanted - 2].pause }
+    best = best_grain(scope, mineral, from, step)
+    if best is none or before.any(question => mineral_of(scope, question) == mineral) {
+      expect after == before
+    } else {
+      expect after.size == wanted and after[..wanted - 1] == before[..wanted - 1]
+      last = after[wanted - 1]
+      expect last.grain == best
+      expect last.pause % step == 0 and 90 <= (last.pause - from).floor_mod(360) < 180
+    }
+  }
+}
+
+fn area(scope: Microscope, grain: u32) -> Int { scope.grains_at(0).count(seen => seen == grain) }
+
+// Returns the grain that takes over a quiz whose one question is about another mineral.
+fn substitute(scope: Microscope, mineral: Size) -> u32 {
+  before = chosen(scope, 1)
+  expect mineral_of(scope, before[0]) != mineral
+  including(scope, before, mineral)[0].grain
+}
+
+test "a larger grain is passed over if it hides its twins, or is too thin to see clearly" {
+  (seed, next_largest) = each((9, u32(44)), (25, u32(46)))
+  scope = four_minerals(seed)
+
+  // Grain 48 hides its twins in the first rock, and is thin in the second.
+  expect scope.slice.grains[48].mineral == 1 and scope.slice.grains[48].cut >= 0.6
+  expect fits_circle(scope.grains_at(0), 200, 48, 7) == (seed == 9)
+  expect area(scope, 48) > area(scope, next_largest)
+  expect substitute(scope, 1) == next_largest
+}
+
+test "of two grains that tie, the one whose first pixel comes first is asked about" {
+  (seed, first, second) = each((71, u32(40), u32(57)), (129, u32(38), u32(32)))
+  scope = scope_of([Mineral { ..garnet, grain_mm: 0.3 }, olivine], seed)
+  expect area(scope, first) == area(scope, second)
+  shown = scope.grains_at(0)
+  expect shown.find_where(seen => seen == first or seen == second) == shown.find(first)
+  expect substitute(scope, 0) == first
+}
+
+test "a mineral that has only specks or needles, or no grains, leaves the quiz as it was" {
+  unseen = each(
+    Mineral { ..garnet, proportion: 1, grain_mm: 0.05 },
+    Mineral { ..garnet, proportion: 1, shape: :lath, grain_mm: 0.3 },
+    Mineral { ..garnet, proportion: 0 },
+  )
+  scope = scope_of([unseen, Mineral { ..olivine, proportion: 49 }])
+  before = chosen(scope, each(1, 3, 99))
+  expect not before.is_empty() and including(scope, before, 0) == before
+}
+
+test "an empty quiz stays empty" {
+  expect including(scope_of([Mineral { ..olivine, grain_mm: 0.05 }]), [], 0).is_empty()
 }
