@@ -29,9 +29,12 @@ data Options {
   questions: QuestionCount = 5,  // how many grains the quiz asks about
   pause: PauseFrames = 24,       // how many frames each pause lasts
   plain: Bool,                   // also show plain light, with the upper filter out
+  ask: Text?,                    // have the quiz ask about this mineral, or warn if it can't
 }
 
-Options is cli.Cli { table_file as "MINERALS", out as "-o --out FOLDER" }
+Options is cli.Cli {
+  table_file as "MINERALS", out as "-o --out FOLDER", ask as "--ask NAME"
+}
 
 // No file is ever overwritten or removed. Each of these calls only reads, syncs or makes something
 // new, apart from `add`, which writes to a file that one of them has opened.
@@ -45,7 +48,8 @@ claim never uses files except [
   io.sync_tree,
 ]
 
-fn make_lesson(options: Options, rock: [Mineral]) {
+// `asked_for` is the position in `rock` of the mineral that --ask names.
+fn make_lesson(options: Options, rock: [Mineral], asked_for: Size?) {
   // The papers are saved only once the frames are on the disk, so no power cut leaves a key without
   // its frames.
   claim before lesson.save_papers(folder: saved_in) { io.sync_tree(saved_in) returned _ }
@@ -56,7 +60,11 @@ fn make_lesson(options: Options, rock: [Mineral]) {
 
   var rng = random.new(options.seed)
   scope = microscope.prepare(edit rng, rock, options.size, options.thickness)
-  questions = quiz.choose(edit rng, scope, options.step, options.questions)
+  var questions = quiz.choose(edit rng, scope, options.step, options.questions)
+  if asked_for is some(mineral) {
+    quiz.include_mineral(edit questions, scope, options.step, mineral)
+  }
+
   shots = reel.shots(questions, options.step, options.pause, options.plain)
 
   loop_frames = lesson.save_loop(folder, scope, options.step, :crossed)
@@ -87,6 +95,16 @@ fn make_lesson(options: Options, rock: [Mineral]) {
       "rockslice: too few grains are clear enough for {options.questions.with_noun("question", "questions")}. Try another --seed or grain_mm."
     )
   }
+
+  if asked_for is some(mineral) and not quiz.asks_about(scope, questions, mineral) {
+    warn_left_out(rock[mineral].name)
+  }
+}
+
+fn warn_left_out(name: Str) {
+  io.print_error(
+    "rockslice: the quiz doesn't ask about {name}, which has no grain that's clear enough."
+  )
 }
 
 // Prints the message on standard error, with any control characters escaped, and returns the code.
@@ -101,7 +119,15 @@ fn main() -> u8 {
     return report(2, "{options.table_file.text()}: {e.message}")
   }
 
-  make_lesson(options, rock) catch e {
+  var asked_for: Size? = none
+  if options.ask is some(name) {
+    asked_for = minerals.find(rock, name)
+    if asked_for is none {
+      return report(2, "--ask: \"{name}\" isn't in {options.table_file.text()}")
+    }
+  }
+
+  make_lesson(options, rock, asked_for) catch e {
     return match e {
       lesson.FolderInUse(_) => report(2, "{options.out.text()} isn't empty, so choose a new folder")
       io.Error(reason) => report(3, "the lesson is incomplete: {reason}")

@@ -658,3 +658,119 @@ test "with --plain too, a run that fails at any point leaves no key without its 
     }
   })
 }
+
+const olivine_rock = """
+  {columns},color
+  Garnet,15,1,0,#f0c8c0
+  Magnetite,10,1,0,#000000
+  Olivine,25,2,0.036,
+  Quartz,50,3,0.009,
+  Calcite,0,3,0.172,
+  """
+
+fn run_on_olivine_rock(options: Str, folder: Str = "out") -> CommandResult {
+  scenarios.write_file("rock.csv", olivine_rock)
+  run_command("rock.csv --out {folder} --size 300 --step 10 --pause 2 {options}")
+}
+
+const one_ambiguous = "More than one mineral fits 1 of the quiz's grains.\n"
+
+test "--ask puts its mineral in the key, and the printed counts follow" with scenarios {
+  with_tool(() => {
+    (options, mineral, grains, counts) = each(
+      (
+        "--seed 5 --questions 2 --ask Olivine",
+        "Olivine",
+        54,
+        "The quiz has 2 questions in 26 frames.\n",
+      ),
+      (
+        "--seed 1 --questions 2 --ask olivine",
+        "Olivine",
+        73,
+        "The quiz has 2 questions in 31 frames.\n{one_ambiguous}",
+      ),
+      (
+        "--seed 2 --questions 2 --ask Olivine",
+        "Olivine",
+        54,
+        "The quiz has 2 questions in 23 frames.\n{one_ambiguous}",
+      ),
+      (
+        "--seed 3 --questions 1 --ask Garnet",
+        "Garnet",
+        59,
+        "The quiz has 1 question in 12 frames.\n{one_ambiguous}",
+      ),
+      (
+        "--seed 8 --questions 2 --ask Olivine --plain",
+        "Olivine",
+        70,
+        "The plain loop has 36 frames.\nThe quiz has 2 questions in 96 frames.\n",
+      ),
+    )
+    expect run_on_olivine_rock(options) == CommandResult {
+      exit_code: 0,
+      stdout: "Grew {grains} grains.\nThe loop has 36 frames.\n{counts}",
+    }
+
+    [answer] = papers.answers(saved_text("key.txt")).filter(given => given.mineral == mineral)
+      else panic("one question is about the mineral")
+    map = saved_text("key.svg")
+    expect papers.mapped_minerals(map).get(papers.badge(map, answer.number)) == answer.mineral
+  })
+}
+
+test "--ask for a mineral with no grains warns by the table's name, and changes nothing"
+    with scenarios {
+  with_tool(() => {
+    expect run_on_olivine_rock("--seed 5 --questions 2 --ask {each("Calcite", "CALCITE")}")
+      == CommandResult {
+        exit_code: 0,
+        stdout: "Grew 54 grains.\nThe loop has 36 frames.\nThe quiz has 2 questions in 25 frames.\n{one_ambiguous}",
+        stderr: "rockslice: the quiz doesn't ask about Calcite, which has no grain that's clear enough.\n",
+      }
+
+    expect run_on_olivine_rock("--seed 5 --questions 2", "usual").stderr == ""
+    expect saved_files("out/quiz") == saved_files("usual/quiz")
+    for name in ["key.txt", "key.svg", "quiz.txt"] {
+      expect scenarios.read_file("usual/{name}") == saved_text(name)
+    }
+  })
+}
+
+test "an empty quiz gets the warning for --ask too" with scenarios {
+  with_tool(() => {
+    scenarios.write_file("rock.csv", "{columns},grain_mm\nChert,1,1,0.01,0.05")
+    result = run_command("{small} -o out --ask chert")
+    expect result.exit_code == 0 and result.stdout.contains("0 questions in 0 frames")
+    expect result.stderr.contains("too few grains")
+      and result.stderr.contains("doesn't ask about Chert")
+  })
+}
+
+test "being under Also accept doesn't count as being asked about" with scenarios {
+  with_tool(() => {
+    rows = "{columns}\nGarnet,20,1,0\nMagnetite,15,1,0\nQuartz,65,2,0.009\n"
+    (option, last, other) =
+      each(("", "Garnet", "Magnetite"), ("--ask Magnetite", "Magnetite", "Garnet"))
+    _ = printed_for(rows, "--size 200 --questions 2 {option}")
+    expect papers.answers(saved_text("key.txt")).map(answer => answer.mineral) == ["Quartz", last]
+    expect saved_others() == ["", other]
+  })
+}
+
+test "--ask for a mineral that isn't in the table is refused, and nothing is saved" with scenarios {
+  with_tool(() => {
+    name = each("Zircon", "")
+    expect run_on_olivine_rock("--seed 5 --questions 2 --ask={name}")
+      == CommandResult { exit_code: 2, stderr: "rockslice: --ask: \"{name}\" isn't in rock.csv\n" }
+    scenarios.main_host().edit_disk(disk => { expect disk.changes_tried == 0 })
+  })
+}
+
+test "the help gives --ask" with scenarios {
+  with_tool(() => {
+    expect run_command("--help").stdout.contains("\n  --ask NAME ")
+  })
+}

@@ -89,6 +89,11 @@ pub fn parse(text: Str) -> List<Mineral> fails BadTable {
   minerals
 }
 
+// Returns the position of the mineral that has this name, compared as for one that's listed twice.
+pub fn find(minerals: [Mineral], name: Str) -> Size? {
+  minerals.find_where(mineral => unicode.name_key(mineral.name) == unicode.name_key(name))
+}
+
 // Only the first line that isn't blank can tell, since later ones may have decimal commas.
 fn has_other_separator(text: Str) -> Bool {
   lines = text.lines()

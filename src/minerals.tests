@@ -204,3 +204,18 @@ test "two colors need birefringence, and an opaque mineral can't have any" {
     expect refusal("{row},{cells}") == "accepted"
   }
 }
+
+test "a name is found exactly when it would count as listed twice" {
+  (name, position) = each(
+    ("Quartz", some(0)),
+    ("qUARTZ", some(0)),
+    (" Quartz\u{a0}", some(0)),
+    ("HAÜYNE", some(1)),
+    ("Hau\u{308}yne", some(1)),
+    ("Hauyne", none),
+    ("Quart", none),
+  )
+  text = "{header}\nQuartz,1,1,0.009\nHaüyne,0,1,0\n"
+  expect find(parse(text), name) == position
+  expect refusal("{text}{name},1,1,0\n").ends_with("is listed twice") == (position is not none)
+}
