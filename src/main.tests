@@ -760,6 +760,22 @@ test "being under Also accept doesn't count as being asked about" with scenarios
   })
 }
 
+test "with --ask, the last pause outlines the new grain, at the key's angle" with scenarios {
+  with_tool(() => {
+    rows = "{columns}\nGarnet,20,1,0\nMagnetite,15,1,0\nQuartz,65,2,0.009\n"
+    _ = printed_for(rows, "--size 200 --questions 2 --ask Magnetite {each("", "--plain")}")
+    (answer, map) = (papers.answers(saved_text("key.txt"))[1], saved_text("key.svg"))
+    badge = papers.badge(map, 2)
+    expect papers.mapped_minerals(map).get(badge) == "Magnetite"
+
+    frames = saved_frames("quiz")
+    pause = frames[frames.size - 1]
+    expect viewer.text_in(pause, :top_right) == "{answer.pause}°"
+    inside = viewer.outlined_with(pause, viewer.turned(200, badge, answer.pause)) else []
+    expect inside.size >= 113  // A circle that's 12 wide.
+  })
+}
+
 test "--ask for a mineral that isn't in the table is refused, and nothing is saved" with scenarios {
   with_tool(() => {
     name = each("Zircon", "")

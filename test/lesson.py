@@ -4,6 +4,7 @@ import filecmp
 import hashlib
 import os
 import re
+import shutil
 import subprocess
 from pathlib import Path
 from xml.etree import ElementTree
@@ -32,6 +33,8 @@ Muscovite,25,2,0.040,none,lath,0.3,,
 Plagioclase,12,3,0.009,striped,blocky,0.3,,
 Quartz,35,4,0.009,none,irregular,0.25,,
 """
+
+SAMPLES = Path(__file__).resolve().parent.parent / "rocks"
 
 
 def run(*arguments, table="rock.csv"):
@@ -155,10 +158,51 @@ def check_plain_lesson():
 
 def check_sample_rocks():
     for name in ["gabbro", "granite"]:
-        table = Path(__file__).resolve().parent.parent / "rocks" / f"{name}.csv"
+        table = SAMPLES / f"{name}.csv"
         run("--out", name, "--size", "200", "--step", "30", "--plain", table=table)
         swatches = ElementTree.parse(f"{name}/colors.svg").iterfind("{*}rect[@stroke]")
         assert len({swatch.get("fill") for swatch in swatches}) >= 4
+
+
+def read_key(folder):
+    """Returns the cells of each answer, and the text about the shares."""
+    answers, shares = Path(folder, "key.txt").read_text(encoding="utf-8").split("Mineral shares")
+    return [re.split("  +", row.strip()) for row in answers.strip().splitlines()[3:]], shares
+
+
+def frames_before_last_question(folder):
+    """Each pause has to be two frames long."""
+    quiz = [digest([path]) for path in frames(f"{folder}/quiz")]
+    pause_ends = [at + 1 for at in range(1, len(quiz)) if quiz[at] == quiz[at - 1]]
+    return quiz[:pause_ends[-2]]
+
+
+def check_ask_changes_only_the_last_question():
+    changed = 0
+    for seed in range(1, 9):
+        options = ["--seed", str(seed), "--size", "300", "--step", "30", "--pause", "2", "--plain"]
+        run("--out", "before", *options, table=SAMPLES / "granite.csv")
+        warning = subprocess.run(
+            [os.environ["PROGRAM"], SAMPLES / "granite.csv", "--out", "after", *options, "--ask", "hornblende"],
+            check=True, capture_output=True, text=True).stderr
+
+        (before, old_shares), (after, new_shares) = read_key("before"), read_key("after")
+        was_asked, is_asked = (any(row[1] == "Hornblende" for row in rows) for rows in [before, after])
+        assert ("doesn't ask about Hornblende" in warning) != is_asked, seed
+        assert before[:-1] == after[:-1] and old_shares == new_shares, seed
+        assert frames_before_last_question("before") == frames_before_last_question("after"), seed
+
+        same = ["loop/*", "plain/*", "quiz.txt", "colors.svg"]
+        if is_asked and not was_asked:
+            changed += 1
+        else:
+            same += ["quiz/*", "key.txt", "key.svg"]
+        for names in same:
+            assert digest(sorted(Path("before").glob(names))) == digest(sorted(Path("after").glob(names))), seed
+
+        shutil.rmtree("before")
+        shutil.rmtree("after")
+    assert 0 < changed < 8
 
 
 def check_largest_picture():
@@ -170,6 +214,10 @@ def check_largest_picture():
     assert len([read_ppm(path, 2160) for path in frames("large_plain/plain")]) == 12
     assert digest(frames("large_plain/quiz")[12:]) == digest(frames("large/quiz"))
 
+    run("--out", "large_ask", "--size", "2160", "--step", "30", "--questions", "1", "--pause", "1",
+        "--ask", "Calcite")
+    assert read_key("large")[0][0][1] != "Calcite" and read_key("large_ask")[0][0][1] == "Calcite"
+
 
 Path("rock.csv").write_text(ROCK)
 Path("colored.csv").write_text(COLORED_SCHIST)
@@ -179,4 +227,5 @@ check_known_lesson()
 check_colors_change_nothing()
 check_plain_lesson()
 check_sample_rocks()
+check_ask_changes_only_the_last_question()
 check_largest_picture()
