@@ -55,6 +55,19 @@ fn make_lesson(options: Options, rock: [Mineral], asked_for: Size?) {
   claim before lesson.save_papers(folder: saved_in) { io.sync_tree(saved_in) returned _ }
   claim before io.File.add(_, _) { io.sync_tree never called }
 
+  // With or without --ask, no quiz is saved with a grain that's too small to see clearly.
+  claim before lesson.save_quiz(scope: shown, questions: saved) {
+    every question in saved { quiz.is_large_enough(shown, question) }
+  }
+
+  // Either the quiz that was saved asks about the mineral, or there's a warning, and never both.
+  claim if succeeds { lesson.save_quiz returned _ }
+  claim if succeeds and asked_for is some(wanted) {
+    every lesson.save_quiz(scope: shown, questions: saved) returned _ {
+      quiz.asks_about(shown, saved, wanted) == (warn_left_out never called)
+    }
+  }
+
   folder = options.out.path()
   lesson.reserve_folder(folder)
 

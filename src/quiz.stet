@@ -95,6 +95,9 @@ fn is_typical(scope: Microscope, grain: Grain) -> Bool {
 // The mineral is given by its position in the table. Only a grain's own mineral counts, and not
 // others that fit it.
 pub fn asks_about(scope: Microscope, questions: [Question], mineral: Size) -> Bool {
+  claim result
+    == any question in questions { scope.slice.grains.get(question.grain)?.mineral == mineral }
+
   questions.any(question => scope.slice.grains[question.grain].mineral == mineral)
 }
 
@@ -106,29 +109,46 @@ pub fn include_mineral(
   step: Step,
   mineral: Size,
 ) {
+  // It changes the last question at most, and none if the mineral is already asked about.
+  claim questions.size == (old questions).size
+  claim every index in 0..questions.size - 1 { questions[index] == (old questions)[index] }
+  claim if asks_about(scope, old questions, mineral) { questions == old questions }
+
+  // A new question is about that mineral, and its grain is neither dull nor too small.
+  claim every index, question in questions {
+    if question != (old questions)[index] {
+      spec grain = scope.slice.grains[question.grain]
+      grain.mineral == mineral
+        and (grain.cut >= 0.6 or scope.slice.minerals[mineral].birefringence == 0.0)
+        and is_large_enough(scope, question)
+    }
+  }
+
   if questions.is_empty() or asks_about(scope, questions, mineral) { return }
 
   last = questions.size - 1
   from = questions[..last].last()?.pause else 0
-  var grains = candidates_by_area(scope, mineral)
+  var grains = grains_by_area(scope).filter(index => {
+    grain = scope.slice.grains[index]
+    grain.mineral == mineral and is_typical(scope, grain)
+  })
+
   if next_question(scope, scope.slice.main_directions(), edit grains, from, step)
       is some(question) {
     questions[last] = question
   }
 }
 
-// Returns the mineral's typical grains, ending with the one that covers the most pixels at 0°. Of
+// Returns the grains that are in view at 0°, ending with the one that covers the most pixels. Of
 // two that tie, the one whose first pixel comes first is nearer the end.
-fn candidates_by_area(scope: Microscope, mineral: Size) -> List<u32> {
+fn grains_by_area(scope: Microscope) -> List<u32> {
   // The map keeps the grains in the order of their first pixels, and the sort is stable.
   var areas = Map<u32, Int>()
   for shown in scope.grains_at(0) {
-    index = shown else continue
-    grain = scope.slice.grains[index]
-    if grain.mineral == mineral and is_typical(scope, grain) { areas.increment(index) }
+    if shown is some(grain) { areas.increment(grain) }
   }
 
-  areas.keys().reversed().sorted_by(index => areas[index])
+  areas.keys().reversed().sorted_by(grain => areas[grain])
 }
 
 // Takes grains from the end of the list until it finds one that's large enough, and shows any twins
@@ -141,6 +161,7 @@ fn next_question(
   step: Step,
 ) -> Question? {
   claim if result is some(question) { is_large_enough(scope, question) }
+  claim if result is some(question) { (old grains).has(question.grain) }
 
   while grains.pop() is some(index) {
     pause = pause_after(from, directions[index], step)
