@@ -8,6 +8,7 @@ grain or stripe goes dark four times a turn. It saves a loop of frames, a quiz a
     tmp/rockslice rocks/gabbro.csv --out tmp/gabbro
     tmp/rockslice rocks/granite.csv --out tmp/granite --seed 7 --questions 8 --size 400
     tmp/rockslice rocks/granite.csv --out tmp/both --plain
+    tmp/rockslice rocks/granite.csv --out tmp/hornblende --ask Hornblende
 
 The folder has to be new or empty. With the usual options, a lesson takes a few seconds and about
 350 MB, or 830 MB with `--plain`. The same table and options always make the same one.
@@ -32,6 +33,19 @@ none never changes. Twins don't show, and the thickness makes no difference.
 
 Each question then begins with one whole turn in plain light, with its grain outlined. The crossed pictures,
 the quiz's grains, the map and the shares are the same as without the option.
+
+## Asking about this week's mineral
+`--ask NAME` has the quiz ask about one mineral of your table. Case doesn't matter, and a name that isn't in
+the table is refused. As with any option, if you give it twice, only the last counts.
+
+If a question is already about a grain of that mineral, the lesson is the same as without the option. Being
+under `Also accept` doesn't count. Otherwise the last question is about the mineral's grain that covers the most
+pixels at 0°, or in a tie, the one that comes first, reading in rows from the top left. Like any question, it
+passes over a grain that shows under 60% of its mineral's birefringence, hides its twins, or is too small or
+thin to see clearly. The other questions, the loops, the students' papers and the shares stay the same.
+
+If that leaves no grain, as with proportion 0, you get the same lesson as without the option, and a warning on
+standard error. The command still exits with 0.
 
 ## When more than one answer is right
 The sheet tells students that an outlined grain shows from 60% to 100% of its mineral's highest
@@ -82,6 +96,7 @@ different colors needs a birefringence above 0.
 | `--questions` | 5 | Up to 99. If too few grains are clear enough, it warns and asks fewer. |
 | `--pause` | 24 | The frames in each pause, up to 600. |
 | `--plain` | off | Adds plain light. That's 360 ÷ step more frames for the loop, and as many for each question. |
+| `--ask` | none | A mineral of your table for the quiz to ask about. If it can't, it warns. |
 
 It exits with 2 for a bad table or option or a folder that isn't empty, and with 3 if it can't save.
 
@@ -130,6 +145,13 @@ in plain light, and without `--plain` no frame is. Every quiz grain is checked, 
 that's at least 12 pixels and 1/30 of the picture wide at the angle of its pause. It's proved that no grain is
 chosen without passing that check. That the quiz finds enough grains, that their twins can be seen, that each
 question begins with a whole plain turn and no jump, and that it saves its frames by that plan, is only tested.
+
+With `--ask`, a run that finishes gives the warning exactly when none of the quiz's questions is about that
+mineral. The step that brings the mineral in changes the last question at most, and none if one is already
+about it. A new question's grain is of that mineral, passes the same check of its size, and is black or shows at
+least 60% of its birefringence. That a suitable grain is found whenever there is one, that it's the largest, and
+where it pauses, is only tested. So are matching the name, the warning's words, and that the rest of the saved
+lesson stays the same.
 
 The other minerals that are found for a grain are exactly those of the table that fit it, by the rule above,
 with or without `--plain`. They're told apart by name, and refusing a name that's listed twice is only tested.
