@@ -112,8 +112,8 @@ It exits with 2 for a bad table or option or a folder that isn't empty, and with
   you try again.
 
 ## What's proved, and what's tested
-These are proved for every slice, size and angle, whenever the program doesn't panic. They take as given
-where the round field of view is, and which grain lies under each of its pixels. Both are only tested.
+The rules below are proved for every slice, size and angle, as long as the program doesn't crash. They all
+rely on two things that are only tested: where the round field of view is, and which grain lies under each pixel.
 
 In the crossed loop's pictures:
 - After a quarter turn, the field of view is the same picture turned by a quarter, pixel for pixel.
@@ -140,28 +140,36 @@ In the quiz's pictures, with their outline and dimming:
 - A mineral whose birefringence is 0 is pure black between crossed filters, and an opaque one is in plain
   light, except within that reach of another grain that's being asked about.
 
-In the quiz's plan, each question has one pause, in order, of the length that you asked for. No pause is
-in plain light, and without `--plain` no frame is. Every quiz grain is checked, on each run, to hold a circle
-that's at least 12 pixels and 1/30 of the picture wide at the angle of its pause. It's proved that no grain is
-chosen without passing that check. That the quiz finds enough grains, that their twins can be seen, that each
-question begins with a whole plain turn and no jump, and that it saves its frames by that plan, is only tested.
+In the quiz's questions:
+- Each question has one pause, in order, of the length that you asked for. No pause is in plain light, and
+  without `--plain` no frame is. This is proved of the list of frames to make. That the saved frames follow
+  the list, and that with `--plain` each question begins with a whole plain turn and no jump, is only tested.
+- At its pause, every quiz grain has room for a circle that's at least 12 pixels and 1/30 of the picture wide.
+  That its twins can be seen is only tested.
 
-With `--ask`, a run that finishes gives the warning exactly when none of the quiz's questions is about that
-mineral. The step that brings the mineral in changes the last question at most, and none if one is already
-about it. A new question's grain is of that mineral, passes the same check of its size, and is black or shows at
-least 60% of its birefringence. That a suitable grain is found whenever there is one, that it's the largest, and
-where it pauses, is only tested. So are matching the name, the warning's words, and that the rest of the saved
-lesson stays the same.
+With `--ask`:
+- A run that finishes warns you exactly when no question is about that mineral. Matching the name, and the
+  warning's words, are only tested.
+- Only the last question can change, and none does if one is already about the mineral. That the rest of the
+  saved lesson stays the same is only tested.
+- The new grain is of that mineral, and is black or shows at least 60% of its birefringence. Preferring the
+  largest grain, and where it pauses, are only tested.
 
-The other minerals that are found for a grain are exactly those of the table that fit it, by the rule above,
-with or without `--plain`. They're told apart by name, and refusing a name that's listed twice is only tested.
-A mineral fits every grain of its own that shows at least 60% of its birefringence, however the numbers round.
-That the quiz asks only about such grains, or black ones, is only tested. So are printing the other minerals
-in the key, in the sheet's order, and the count that the command prints.
+It isn't proved that the quiz finds every suitable grain, and it can miss one that's only just wide enough.
+Then `--ask` takes a smaller grain, or warns that there's none. REVIEWS.md has examples.
 
-Each frame that a loop sends to be saved is the picture at its number times the step, and a PPM has exactly
-its picture's pixels. The sheet, chart and key are saved only after every frame has been synced to the disk, so
-a power cut can't leave a key without its frames.
+In the key's answers:
+- The minerals that are found for `Also accept` are exactly the others in your table that fit the grain, with or
+  without `--plain`. Printing them in the sheet's order, the count that the command prints, and refusing two
+  minerals with the same name, are only tested.
+- A mineral fits every grain of its own that shows at least 60% of its birefringence, however the numbers round.
+  That all of the quiz's grains show that much, or are black, is only tested.
+
+In the saved files:
+- Each frame that a loop sends to be saved is the picture at its number times the step, and a PPM has exactly
+  its picture's pixels.
+- The sheet, chart and key are saved only after every frame is safely on the disk, so a power cut can't leave
+  a key without its frames.
 
 The compiler checks that the program only reads files and makes new ones, so it can't replace or remove one
 of yours. (A disk that has no way to claim a name in one step could still lose a file that appears at the
@@ -182,4 +190,4 @@ The rest is only tested:
   mineral and the color of the key's retardation, and the sheet has the same thickness and questions.
 - That a run whose disk fails says so, and leaves no key without its frames.
 
-That the program never panics isn't proved.
+That the program never crashes isn't proved.
