@@ -52,3 +52,56 @@ README.md names each of these, so I don't count them as bugs.
 
 The two cases above were seen in the built program. The counts over hundreds of seeds, and the figures 57 and 1,378,
 come from a throwaway caller of the same modules.
+
+## 2027-01-07, second review, at 977b889
+This one looked at rocks that are unlike the two samples, and at what a student sees in the frames. The code is the
+same as in the review above, so that bug and those gaps still stand.
+
+### One bug: a striped quiz grain can show just two halves, and the key rejects the answer that the sheet leads to
+Save this as coarse.csv, and run `rockslice coarse.csv --out tmp/c --seed 111`.
+
+    name,proportion,order,birefringence,twins,shape,grain_mm
+    Orthoclase,40,1,0.007,simple,blocky,1.5
+    Quartz,35,2,0.009,none,irregular,1.5
+    Microcline,25,3,0.007,striped,blocky,1.5
+
+- **It did:** outline, as grain 2, one of about 4,800 pixels that's one light half and one dark half, with no other
+  band (quiz/00078.ppm, around column 414, row 515). The sheet gives both feldspars 210 nm, and tells them apart only
+  as `two halves` and `striped`, so a student who reads it rightly answers Orthoclase. The key says Microcline, with
+  no `Also accept`, and there's no warning.
+- **Right:** a question that can be answered from the sheet. The ticket and README.md say that the quiz passes over a
+  grain that hides its twins, and this one hides its stripes. It does meet the test in NOTES.md, of 100 pixels for
+  each set of layers, so that line allows too much as well.
+
+Grain 3 of seed 48 is the same, with or without `--plain`. Of the first 200 seeds, 8 have such a question. With every
+`grain_mm` at 1, 2 or 3, it's 3, 8 and 6 of them. I found none in the sample granite, even with grains four times
+as large, or in a like table at the default 0.5 mm.
+
+### For the owner to decide
+- **A grain can show the chart's two colors the wrong way round.** Its "length" is its crystal's, which the rim or a
+  neighbor can cut short. On the granite, with `--seed 117 --plain`, grain 5 is a hornblende at the rim. In
+  plain/00033.ppm (column 334, row 553), it's 52 pixels wide and 32 high, yet has the pale color that colors.svg gives
+  for `Length upright`. Standing upright, it's dark green. Of 161 hornblende questions on 200 seeds, 6 were plainly
+  long in a direction over 45° from their crystal's. A real slice can do this too, but no paper says so.
+- **A question about a black groundmass seems to mark the crystals in it.** Under the columns
+  `name,proportion,order,birefringence,shape,grain_mm`, take `Olivine,15,1,0.036,blocky,0.6` and
+  `Glass,85,2,0,irregular,4`, with `--step 15`. Question 1 has yellow lines around the olivines, which are dimmed but
+  are still the only lit grains. The answer is Glass, and the main hint is that the view's rim is yellow too.
+- **From the ninth mineral on, the map's colors nearly repeat.** In key.svg, the first and ninth are `#de8e60` and
+  `#d59551`, and the second and tenth are `#62e3d7` and `#5de0ec`.
+- **Case does matter for the Turkish İ.** `--ask ilmenit` is refused with 2 for a table that has `İlmenit`.
+
+### What else I tried, and found nothing wrong
+- Options: before and after the table, joined, repeated and just out of range, and zero, negative and 64-bit seeds.
+- Folders named with `..`, `/./`, braces or bytes that aren't UTF-8. A dangling link, or `..` after a missing folder,
+  stops with 3.
+- One core against four, which made the same bytes, and a quiz of 3,019 frames with a limit of 32 open files.
+- The saved frames at `--size 201 --step 1 --thickness 100`: the quarter turn, the count of the view's pixels, and
+  the key's dark angles.
+- Laths inside large late grains, a trace mineral, and eleven minerals in eleven orders. Each share was within 0.2
+  points of the table's.
+- key.svg and colors.svg in a browser, with a long name in capitals, and with a map of 4,537 grains.
+- Size 2160 with `--step 30 --pause 1 --questions 99`, on laths that leave many pockets: up to 16 seconds and 220 MB.
+
+Each named case was seen in the built program. The counts over 200 seeds come from a throwaway caller of the same
+modules.
