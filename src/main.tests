@@ -790,3 +790,45 @@ test "the help gives --ask" with scenarios {
     expect run_command("--help").stdout.contains("\n  --ask NAME ")
   })
 }
+
+const coarse_rock = """
+  {columns},twins,shape,grain_mm
+  Orthoclase,40,1,0.007,simple,blocky,1.5
+  Quartz,35,2,0.009,none,irregular,1.5
+  Microcline,25,3,0.007,striped,blocky,1.5
+  """
+
+fn saved_retardations(mineral: Str) -> List<Int> {
+  papers.answers(saved_text("key.txt"))
+    .filter(answer => answer.mineral == mineral)
+    .map(answer => answer.retardation)
+}
+
+test "a striped grain that looks like two halves gives way to one that shows stripes"
+    with scenarios {
+  with_tool(() => {
+    _ = printed_for(coarse_rock, "--seed 111 --questions 3")
+    expect saved_retardations("Microcline") == [191]
+  })
+}
+
+test "if the only striped grain looks like two halves, even --ask passes over it" with scenarios {
+  with_tool(() => {
+    (option, warning) = each(
+      ("", ""),
+      (
+        "--ask Microcline",
+        "rockslice: the quiz doesn't ask about Microcline, which has no grain that's clear enough.\n",
+      ),
+    )
+    scenarios.write_file("rock.csv", coarse_rock)
+    expect run_command("rock.csv -o out --seed 48 --step 30 --pause 1 --questions 3 {option}")
+      == CommandResult {
+        exit_code: 0,
+        stdout: "Grew 7 grains.\nThe loop has 12 frames.\nThe quiz has 3 questions in 14 frames.\n",
+        stderr: warning,
+      }
+
+    expect saved_retardations("Microcline").is_empty()
+  })
+}
