@@ -32,6 +32,8 @@
 13. With `--ask`, either the quiz asks about that mineral or I'm warned that it doesn't, and never both.
 14. `--ask` changes the last question at most. The other questions, the loops, the students' papers and
     the shares are the same as without it.
+15. A striped quiz grain that has any retardation shows more than two bands. Apart from its two largest,
+    the rest together plainly cover as much as each set of layers has to.
 
 ## Other rules
 - The quiz pauses by repeating a frame, so any player will pause there.
@@ -56,7 +58,11 @@
   never repeats a grain, and skips one that shows less than 60% of its mineral's birefringence.
   `--ask` may then replace the last question. It never adds one, even to a quiz that's short or empty.
 - The quiz also skips a twinned grain unless each of its sets of layers plainly covers about a third
-  of the smallest circle that counts as clear: 100 pixels at the usual size.
+  of the smallest circle that counts as clear: 100 pixels at the usual size. Pixels that are blurred
+  or on a dark boundary don't count.
+- A band ends where the other set of layers makes up more than half of a pixel. So a stripe that's too
+  thin to cover any pixel plainly still parts the bands beside it. A band that a neighbor or the rim cuts
+  in pieces is still one band, and the largest bands are those that plainly cover the most.
 - A mineral that has no suitable grain isn't asked about, and there's no warning if others fill the quiz,
   unless `--ask` names it.
 - Two names are the same mineral, in the table or for `--ask`, if they differ only in case, in spaces at

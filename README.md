@@ -25,6 +25,10 @@ The folder has to be new or empty. With the usual options, a lesson takes a few 
 
 Play the frames at about 12 a second, in any player or video encoder that takes numbered pictures.
 
+The quiz passes over a grain that's too small or thin to see clearly, shows under 60% of its mineral's
+birefringence, or hides its twins. A striped grain hides them if it shows little more than two bands, and so
+could pass for two halves.
+
 ## Plain light
 `--plain` also shows the slice with the upper filter out, where each mineral has the colors that your table
 gives it. A grain has its `color` when its length lies level, and goes toward its `color_across` as it turns
@@ -41,8 +45,8 @@ the table is refused. As with any option, if you give it twice, only the last co
 If a question is already about a grain of that mineral, the lesson is the same as without the option. Being
 under `Also accept` doesn't count. Otherwise the last question is about the mineral's grain that covers the most
 pixels at 0°, or in a tie, the one that comes first, reading in rows from the top left. Like any question, it
-passes over a grain that shows under 60% of its mineral's birefringence, hides its twins, or is too small or
-thin to see clearly. The other questions, the loops, the students' papers and the shares stay the same.
+passes over a grain that's dull, hides its twins, or is too small or thin. The other questions, the loops, the
+students' papers and the shares stay the same.
 
 If that leaves no grain, as with proportion 0, you get the same lesson as without the option, and a warning on
 standard error. The command still exits with 0.
@@ -145,7 +149,7 @@ In the quiz's questions:
   without `--plain` no frame is. This is proved of the list of frames to make. That the saved frames follow
   the list, and that with `--plain` each question begins with a whole plain turn and no jump, is only tested.
 - At its pause, every quiz grain has room for a circle that's at least 12 pixels and 1/30 of the picture wide.
-  That its twins can be seen is only tested.
+  That its twins can be seen, and that a striped one shows more than two bands, is only tested.
 
 With `--ask`:
 - A run that finishes warns you exactly when no question is about that mineral. Matching the name, and the

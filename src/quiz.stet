@@ -1,5 +1,6 @@
 // Chooses the grains that the quiz asks about, and where the stage pauses for each.
 import random
+import ./bands
 import ./light
 import ./microscope { Microscope }
 import ./slice { Grain }
@@ -198,19 +199,20 @@ fn has_room(scope: Microscope, question: Question) -> Bool {
 }
 
 // A grain that was hemmed in can be nearly all host or all twin, and then it looks like a mineral
-// that has no twins. Each set of layers has to cover about a third of the clear circle's area, not
-// counting pixels that are blurred or on a dark boundary.
+// that has no twins. So each set of layers has to plainly cover about a third of the clear circle's
+// area. So does what's left of a striped grain without its two largest bands, or it would look like
+// two halves.
 fn hides_its_twins(scope: Microscope, question: Question) -> Bool {
   grain = scope.slice.grains[question.grain]
-  if grain.host_direction == grain.twin_direction or grain.retardation == 0 { return false }
+  twins = scope.slice.minerals[grain.mineral].twins
+  if twins is :untwinned or grain.retardation == 0 { return false }
 
-  var host = 0, twin = 0
-  for pixel in 0..scope.side * scope.side {
-    cell = scope.cell_at(question.pause, pixel) else continue
-    if cell.grain != question.grain or cell.clarity < 128 { continue }
-    if cell.twin_part == 0 { host += 1 }
-    if cell.twin_part == 255 { twin += 1 }
-  }
+  seen = bands.of(scope, question.grain, question.pause)
+  areas = seen.map(band => band.plain_area).sorted()
+  twin = seen.filter(band => band.is_twin).sum(band => band.plain_area)
+  host = areas.sum() - twin
+  beyond_two_bands = areas.sum() - areas.last_items(2).sum()
 
-  min(host, twin) < clear_radius(scope.side).pow(2)
+  least_area = clear_radius(scope.side).pow(2)
+  min(host, twin) < least_area or (twins is :striped and beyond_two_bands < least_area)
 }
