@@ -832,3 +832,72 @@ test "if the only striped grain looks like two halves, even --ask passes over it
     expect saved_retardations("Microcline").is_empty()
   })
 }
+
+test "two minerals that are the same pale gray are each accepted for the other" with scenarios {
+  with_tool(() => {
+    expect printed_for("{columns}\nCalcite,60,2,0.172\nRutile,40,1,0.287\n") == """
+      Grew 59 grains.
+      The loop has 12 frames.
+      The quiz has 5 questions in 21 frames.
+      More than one mineral fits 5 of the quiz's grains.
+
+      """
+    for answer in papers.answers(saved_text("key.txt")) {
+      expect answer.others.join(",")
+        == if answer.mineral == "Rutile" { "Calcite" } else { "Rutile" }
+    }
+  })
+}
+
+test "a pale grain's twins still count, and a highest of just 3,300 nm isn't pale" with scenarios {
+  with_tool(() => {
+    rows = """
+      {columns},twins
+      Rutile,50,1,0.287,none
+      Calcite,50,1,0.172,simple
+      At,0,1,0.11,none
+      Over,0,1,0.110034,simple
+      """
+    expect printed_for(rows) == """
+      Grew 54 grains.
+      The loop has 12 frames.
+      The quiz has 5 questions in 21 frames.
+      More than one mineral fits 3 of the quiz's grains.
+
+      """
+    for answer in papers.answers(saved_text("key.txt")) {
+      expect answer.others.join(",") == if answer.mineral == "Calcite" { "Over" } else { "" }
+    }
+  })
+}
+
+test "two minerals that both look black are each accepted for the other" with scenarios {
+  with_tool(() => {
+    rows = "{columns},twins\nGarnet,50,1,0,none\nLeucite,50,1,0.001,{each("none", "striped")}\n"
+    _ = printed_for(rows, "--size 200 --thickness 5 --questions 2")
+    expect saved_others().sorted() == ["Garnet", "Leucite"]
+  })
+}
+
+test "a black grain's colors still count, and a 60% limit of 11 nm isn't black" with scenarios {
+  with_tool(() => {
+    rows = """
+      {columns},twins,color
+      Garnet,50,1,0,none,#f0c8c0
+      Spinel,50,1,0,none,#46744a
+      Faint,0,1,0.0006,striped,#f0c8c0
+      Dim,0,1,0.000634,none,#46744a
+      """
+    expect printed_for(rows, "--size 200 --plain") == """
+      Grew 54 grains.
+      The loop has 12 frames.
+      The plain loop has 12 frames.
+      The quiz has 5 questions in 81 frames.
+      More than one mineral fits 3 of the quiz's grains.
+
+      """
+    for answer in papers.answers(saved_text("key.txt")) {
+      expect answer.others.join(",") == if answer.mineral == "Garnet" { "Faint" } else { "" }
+    }
+  })
+}
