@@ -150,11 +150,13 @@ test "the table's proportions are given as percentages, whatever they add up to"
   expect rows[1].ends_with(" 33.3%") and rows[2].ends_with(" 66.7%")
 }
 
-type Strength = Int where 0 <= it <= 7
+const strengths = [0.0, 0.00001, 0.00003, 0.0006, 0.007, 0.009, 0.012, 0.04, 0.045, 0.172, 0.287]
+
+type Strength = Int where 0 <= it < strengths.size
 type Kinds = List<(Strength, minerals.Twins, Bool)> where 1 <= it.size <= 6
 
 // Returns minerals that often look alike, and whose names aren't in order. Some are only on the
-// sheet, and some split light so weakly that their retardation rounds to 0 or 1.
+// sheet, some are pale gray, and some split light so weakly that they look black.
 fn similar_minerals(kinds: Kinds) -> List<Mineral> {
   List.filled_by(kinds.size, index => {
     (strength, twins, is_absent) = kinds[index]
@@ -162,11 +164,14 @@ fn similar_minerals(kinds: Kinds) -> List<Mineral> {
       name: ["Mica", "augite", "Zircon", "Blue spar", "talc", "Albite"][index],
       proportion: if is_absent and index > 0 { 0 } else { 1 },
       order: 1,
-      birefringence: [0.0, 0.00001, 0.00003, 0.007, 0.009, 0.012, 0.04, 0.045][strength],
+      birefringence: strengths[strength],
       twins,
     }
   })
 }
+
+// To an eye, everything up to 10 nm is the same black, and everything over 3,300 the same gray.
+fn look(retardation: Int) -> Int { retardation.clamp(10, 3301) }
 
 test "the key accepts just the minerals that a student can't rule out by the sheet" (
   seed: u32,
@@ -183,9 +188,10 @@ test "the key accepts just the minerals that a student can't rule out by the she
   answers = papers.answers(key)
   for answer in answers {
     own = choices.first_where(choice => choice.mineral == answer.mineral) else panic("it's listed")
+    shown = look(answer.retardation)
     possible = choices
-      .filter(choice => choice.highest * 6 / 10 <= answer.retardation <= choice.highest)
-      .filter(choice => answer.retardation == 0 or choice.twins == own.twins)
+      .filter(choice => look(choice.highest * 6 / 10) <= shown <= look(choice.highest))
+      .filter(choice => shown == look(0) or choice.twins == own.twins)
       .map(choice => choice.mineral)
 
     // The sheet's rule never leads a student away from the true mineral.

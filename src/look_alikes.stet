@@ -40,10 +40,11 @@ pub fn question_count(slice: Slice, questions: [Question], has_plain: Bool) -> S
 fn fits(mineral: Mineral, thickness: Thickness, retardation: Nanometers, twins: Twins) -> Bool {
   // Being under 60% by less than a nanometer is allowed, since the limit is rounded down.
   spec most = light.retardation(mineral.birefringence, thickness, 1.0)
+  spec is_within = 10 * (retardation + 1) > 6 * most and retardation <= most
+  spec are_pale = retardation > 3300 and most > 3300
+  spec are_black = retardation <= 10 and 10 * (10 + 1) > 6 * most
   claim result
-    == (10 * (retardation + 1) > 6 * most
-      and retardation <= most
-      and if retardation > 0 { mineral.twins == twins })
+    == ((is_within or are_pale or are_black) and if retardation > 10 { mineral.twins == twins })
 
   highest = light.highest_retardation(mineral.birefringence, thickness)
   is_in_range = highest * quiz.least_percent / 100 <= retardation <= highest
@@ -80,4 +81,22 @@ pub proof fn fits_its_own_grains(mineral: Mineral, thickness: Thickness, cut: li
   )
 
   light.no_cut_exceeds_highest(mineral.birefringence, thickness, cut)
+}
+
+// Nor is a mineral marked wrong for a grain that looks just like one of its own, because both are
+// black, or both are pale gray and have the same twins.
+pub proof fn fits_grains_like_its_own(
+  mineral: Mineral,
+  thickness: Thickness,
+  cut: light.Cut,
+  shown: Nanometers,
+  twins: Twins,
+) {
+  require cut >= 0.6
+
+  spec own = light.retardation(mineral.birefringence, thickness, cut)
+  claim if own <= 10 and shown <= 10 { fits(mineral, thickness, shown, twins) }
+  claim if own > 3300 and shown > 3300 { fits(mineral, thickness, shown, mineral.twins) }
+
+  fits_its_own_grains(mineral, thickness, cut)
 }
