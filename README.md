@@ -54,10 +54,13 @@ standard error. The command still exits with 0.
 ## When more than one answer is right
 The sheet tells students that an outlined grain shows from 60% to 100% of its mineral's highest
 retardation. So another mineral of your table, even one with proportion 0, *fits* a grain when both of these hold:
-- The grain's retardation is from 60% of that mineral's highest, rounded down, up to that highest. These
-  are the whole nanometers that the key and the sheet print, so a highest of 1,801 nm allows 1,080 to 1,801.
-- It has the same kind of twins as the grain's own mineral. If the grain's retardation is none, twins
-  can't be seen, and don't count.
+- The grain's retardation is in that mineral's range, in any of these three ways:
+  - It's from 60% of that mineral's highest, rounded down, up to that highest. These are the whole
+    nanometers that the key and the sheet print, so a highest of 1,801 nm allows 1,080 to 1,801.
+  - It's over 3,300 nm, and so is that highest. Such grains are all much the same pale gray.
+  - It's 10 nm or less, including none, and so is that 60% limit. Such grains all look black.
+- It has the same kind of twins as the grain's own mineral. If the grain's retardation is 10 nm or less,
+  twins can't be seen, and don't count.
 
 With `--plain`, its colors have to be alike too. Its `color` has to be within 32 of the `color` of the grain's own
 mineral in each of red, green and blue (0 to 255, with 32 included), and the same goes for `color_across`.
@@ -65,8 +68,8 @@ mineral in each of red, green and blue (0 to 255, with 32 included), and the sam
 If another mineral fits any grain, the key gets a last column, `Also accept`, which lists them in the sheet's
 order, and the command prints how many grains have several answers. The sheet doesn't say which they are.
 
-The rule goes by the table's numbers. Tilt or an eye may confuse more: a tilted grain gets only part of the way
-to its `color_across`, and two pale colors of high order look alike.
+The rule goes by the table's numbers. An eye may still confuse more, such as two pale grains just under
+3,300 nm, or two dark ones just over 10 nm. A tilted grain also gets only part of the way to its `color_across`.
 
 ## The table
 It's a CSV file in UTF-8, with commas between its cells and points in its numbers. Only the first four columns are needed.
@@ -168,6 +171,8 @@ In the key's answers:
   minerals with the same name, are only tested.
 - A mineral fits every grain of its own that shows at least 60% of its birefringence, however the numbers round.
   That all of the quiz's grains show that much, or are black, is only tested.
+- If such a grain of its own could be 10 nm or less, a mineral fits every grain that is. If one could be over
+  3,300 nm, it fits every grain that is and has its kind of twins. With `--plain`, the colors still count.
 
 In the saved files:
 - Each frame that a loop sends to be saved is the picture at its number times the step, and a PPM has exactly

@@ -47,11 +47,19 @@ fn fits(mineral: Mineral, thickness: Thickness, retardation: Nanometers, twins: 
     == ((is_within or are_pale or are_black) and if retardation > 10 { mineral.twins == twins })
 
   highest = light.highest_retardation(mineral.birefringence, thickness)
-  is_in_range = highest * quiz.least_percent / 100 <= retardation <= highest
+  lowest = highest * quiz.least_percent / 100
+  is_in_range = lowest <= retardation <= highest
+    or (looks_pale(retardation) and looks_pale(highest))
+    or (looks_black(retardation) and looks_black(lowest))
 
-  // Twins can't be seen in a grain that's always black.
-  is_in_range and (retardation == 0 or mineral.twins == twins)
+  // Twins can't be seen in a grain that always looks black.
+  is_in_range and (looks_black(retardation) or mineral.twins == twins)
 }
+
+fn looks_black(retardation: Nanometers) -> Bool { retardation <= 10 }
+
+// Past the sixth order, every tint is much the same pale gray.
+fn looks_pale(retardation: Nanometers) -> Bool { retardation > 3300 }
 
 fn has_like_colors(mineral: Mineral, own: Mineral) -> Bool {
   is_alike(mineral.color, own.color) and is_alike(mineral.color_across, own.color_across)
