@@ -901,3 +901,29 @@ test "a black grain's colors still count, and a 60% limit of 11 nm isn't black" 
     }
   })
 }
+
+const granite = """
+  {columns},twins,shape,grain_mm,color,color_across
+  Garnet,4,1,0,none,blocky,0.3,#f0c8c0,
+  Hornblende,12,2,0.023,simple,blocky,0.3,#46744a,#c5c67c
+  Muscovite,14,2,0.04,none,lath,0.25,,
+  Plagioclase,26,3,0.009,striped,blocky,0.45,,
+  Orthoclase,16,4,0.007,simple,blocky,0.45,#f1ebe3,
+  Quartz,28,4,0.009,none,irregular,0.3,,
+  """
+
+test "--ask takes the largest muscovite, though it's only just wide enough" with scenarios {
+  with_tool(() => {
+    (seed, grains, frames, retardation, pause) =
+      each((217, 146, 45, 1117, 30), (228, 163, 46, 1107, 315))
+    scenarios.write_file("rock.csv", granite)
+    expect run_command("rock.csv -o out --seed {seed} --step 15 --pause 1 --ask Muscovite")
+      == CommandResult {
+        exit_code: 0,
+        stdout: "Grew {grains} grains.\nThe loop has 24 frames.\nThe quiz has 5 questions in {frames} frames.\n",
+      }
+
+    last = papers.answers(saved_text("key.txt"))[4]
+    expect last.mineral == "Muscovite" and last.retardation == retardation and last.pause == pause
+  })
+}
