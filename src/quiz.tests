@@ -218,14 +218,16 @@ fn best_grain(scope: Microscope, mineral: Size, from: Angle, step: Step) -> u32?
     if grain.mineral != mineral { continue }
     if grain.cut < 0.6 and scope.slice.minerals[mineral].birefringence > 0.0 { continue }
     pause = pause_after(from, directions[index], step)
-    (column, row) = stage.pixel_over(scope.side, pause, grain.core)
-    question = Question { grain: u32(index), pause, column, row }
-    if hides_its_twins(scope, question) or not has_room(scope, question) { continue }
+    if not fits_circle(scope.grains_at(pause), scope.side, u32(index), clear_radius(scope.side)) {
+      continue
+    }
 
-    area = shown.count(seen => seen == question.grain)
-    start = shown.find(question.grain) else panic("a grain that has room is in view")
+    if not shows_its_twins(scope, u32(index), pause) { continue }
+
+    area = shown.count(seen => seen == u32(index))
+    start = shown.find(u32(index)) else panic("a grain that has room is in view")
     if area > best_area or (area == best_area and start < best_start) {
-      (best, best_area, best_start) = (question.grain, area, start)
+      (best, best_area, best_start) = (u32(index), area, start)
     }
   }
 
@@ -252,6 +254,24 @@ test "a mineral that was left out gets the last question, and one that wasn't ch
       expect last.grain == best
       expect last.pause % step == 0 and 90 <= (last.pause - from).floor_mod(360) < 180
     }
+  }
+}
+
+test "a mineral whose grains are barely wide enough gets its largest that is, if it has one" (
+  seed: u32,
+) {
+  set_time_limit(120s)
+  for narrow in [
+    Mineral { ..biotite, grain_mm: 0.45 },
+    Mineral { ..biotite, shape: :blocky, grain_mm: 0.25 },
+    Mineral { ..biotite, shape: :irregular, grain_mm: 0.25 },
+    Mineral { ..biotite, twins: :striped, grain_mm: 0.5 },
+  ] {
+    scope = scope_of([Mineral { ..garnet, grain_mm: 1 }, narrow, albite], seed)
+    step: Step = [3, 10, 30][seed % 3]
+    before = chosen(scope, 3, step).filter(question => mineral_of(scope, question) != 1)
+    after = including(scope, before[..1], 1, step)
+    expect after[0].grain == (best_grain(scope, 1, 0, step) else before[0].grain)
   }
 }
 
