@@ -1,9 +1,7 @@
 # Notes
 
 ## Open questions about the spec
-- The ticket for `--ask` passes over dull grains and hidden twins, but not a grain that's too small or
-  thin to see clearly. Rule 3 forbids asking about one, so it's passed over too, even if it covers the
-  most pixels, and if that leaves no grain, you get the warning. Should `--ask` be let off rule 3?
+None.
 
 ## Rules that must always hold
 1. Between crossed filters, every grain looks exactly the same after a quarter turn, so the loop has
@@ -13,7 +11,7 @@
    never over its own grain.
 3. The quiz asks only about grains that are large enough to see clearly, and the key names the
    mineral of the grain that's marked. A grain is large enough if a circle 1/30 as wide as the
-   picture, and at least 12 pixels wide, fits inside it.
+   picture, and at least 12 pixels wide, fits inside it at its pause. That goes for `--ask` too.
 4. The key's shares are counts of the pixels that were drawn, each counted once. They're the pixels
    of the round field of view in the loop's first frame.
 5. The grains fill the view with no gaps, in the proportions that I gave, and earlier minerals get
@@ -34,6 +32,8 @@
     the shares are the same as without it.
 15. A striped quiz grain that has any retardation shows more than two bands. Apart from its two largest,
     the rest together plainly cover as much as each set of layers has to.
+16. If the quiz has questions, and none about the mineral, `--ask` takes its suitable grain with the most
+    pixels, and warns only if there's none. For `--ask`, rule 3's circle may fit anywhere in the grain.
 
 ## Other rules
 - The quiz pauses by repeating a frame, so any player will pause there.
@@ -56,7 +56,10 @@
 - A pixel on a dark boundary line counts for the grain that it's in.
 - The quiz asks about one grain of each mineral, in a random order, before it repeats a mineral. It
   never repeats a grain, and skips one that shows less than 60% of its mineral's birefringence.
-  `--ask` may then replace the last question. It never adds one, even to a quiz that's short or empty.
+  `--ask` may then replace the last question. It never adds one, even to a quiz that's short or empty,
+  so an empty quiz always gets its warning.
+- Except for `--ask`, the quiz tries rule 3's circle only at the point that's farthest from a grain's edge.
+  That has to stay, since keys have been printed for the grains that it chooses.
 - The quiz also skips a twinned grain unless each of its sets of layers plainly covers about a third
   of the smallest circle that counts as clear: 100 pixels at the usual size. Pixels that are blurred
   or on a dark boundary don't count.

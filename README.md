@@ -45,8 +45,9 @@ the table is refused. As with any option, if you give it twice, only the last co
 If a question is already about a grain of that mineral, the lesson is the same as without the option. Being
 under `Also accept` doesn't count. Otherwise the last question is about the mineral's grain that covers the most
 pixels at 0°, or in a tie, the one that comes first, reading in rows from the top left. Like any question, it
-passes over a grain that's dull, hides its twins, or is too small or thin. The other questions, the loops, the
-students' papers and the shares stay the same.
+passes over a grain that's dull, hides its twins, or is too small or thin. It's large enough if a circle 1/30 as
+wide as the picture, and at least 12 pixels wide, fits anywhere in it at its pause. The other questions, the
+loops, the students' papers and the shares stay the same.
 
 If that leaves no grain, as with proportion 0, you get the same lesson as without the option, and a warning on
 standard error. The command still exits with 0.
@@ -161,9 +162,11 @@ With `--ask`:
   saved lesson stays the same is only tested.
 - The new grain is of that mineral, and is black or shows at least 60% of its birefringence. Preferring the
   largest grain, and where it pauses, are only tested.
+- The search for room in a grain finds a place for the circle whenever there is one. That `--ask` searches each of
+  the mineral's grains in this way before it gives up is only tested.
 
-It isn't proved that the quiz finds every suitable grain, and it can miss one that's only just wide enough.
-Then `--ask` takes a smaller grain, or warns that there's none. REVIEWS.md has examples.
+The quiz's own choice of grains tries the circle at just one place in each, so it can pass over one that's only
+just wide enough.
 
 In the key's answers:
 - The minerals that are found for `Also accept` are exactly the others in your table that fit the grain, with or

@@ -913,14 +913,19 @@ const granite = """
   """
 
 test "--ask takes the largest muscovite, though it's only just wide enough" with scenarios {
+  set_time_limit(120s)
   with_tool(() => {
-    (seed, grains, frames, retardation, pause) =
-      each((217, 146, 45, 1117, 30), (228, 163, 46, 1107, 315))
+    (seed, step, grains, frames, retardation, pause) = each(
+      (217, 5, 146, 151, 1117, 30),
+      (217, 15, 146, 45, 1117, 300),
+      (228, 5, 163, 136, 1107, 315),
+      (228, 15, 163, 46, 1107, 315),
+    )
     scenarios.write_file("rock.csv", granite)
-    expect run_command("rock.csv -o out --seed {seed} --step 15 --pause 1 --ask Muscovite")
+    expect run_command("rock.csv -o out --seed {seed} --step {step} --pause 1 --ask Muscovite")
       == CommandResult {
         exit_code: 0,
-        stdout: "Grew {grains} grains.\nThe loop has 24 frames.\nThe quiz has 5 questions in {frames} frames.\n",
+        stdout: "Grew {grains} grains.\nThe loop has {360 / step} frames.\nThe quiz has 5 questions in {frames} frames.\n",
       }
 
     last = papers.answers(saved_text("key.txt"))[4]

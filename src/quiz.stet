@@ -67,7 +67,7 @@ pub fn choose(
     for edit grains in untried {
       if questions.size == wanted { break }
       from = questions.last()?.pause else 0
-      if next_question(scope, directions, edit grains, from, step) is some(question) {
+      if next_question(scope, directions, edit grains, from, step, :at_core) is some(question) {
         questions.push(question)
       }
     }
@@ -134,7 +134,7 @@ pub fn include_mineral(
     grain.mineral == mineral and is_typical(scope, grain)
   })
 
-  if next_question(scope, scope.slice.main_directions(), edit grains, from, step)
+  if next_question(scope, scope.slice.main_directions(), edit grains, from, step, :anywhere)
       is some(question) {
     questions[last] = question
   }
@@ -152,6 +152,10 @@ fn grains_by_area(scope: Microscope) -> List<u32> {
   areas.keys().reversed().sorted_by(grain => areas[grain])
 }
 
+// Where the clear circle is tried. Trying only the core can miss a grain that's barely wide enough,
+// but the quiz's own choices keep to it, so that keys that were already printed stay right.
+type Search = at_core | anywhere
+
 // Takes grains from the end of the list until it finds one that's large enough, and shows any twins
 // that it has.
 fn next_question(
@@ -160,15 +164,19 @@ fn next_question(
   edit grains: List<u32>,
   from: Angle,
   step: Step,
+  search: Search,
 ) -> Question? {
   claim if result is some(question) { is_large_enough(scope, question) }
   claim if result is some(question) { (old grains).has(question.grain) }
 
   while grains.pop() is some(index) {
     pause = pause_after(from, directions[index], step)
-    (column, row) = stage.pixel_over(scope.side, pause, scope.slice.grains[index].core)
-    question = Question { grain: index, pause, column, row }
-    if has_room(scope, question) and not hides_its_twins(scope, question) { return question }
+    roomy = match search {
+      :at_core => room_at_core(scope, index, pause)
+      :anywhere => room_anywhere(scope, index, pause)
+    }
+
+    if roomy is some(question) and not hides_its_twins(scope, question) { return question }
   }
 
   none
@@ -179,6 +187,97 @@ fn next_question(
 fn pause_after(from: Angle, direction: Int, step: Step) -> Angle {
   angles = List.filled_by(90 / step, frames => stage.turned(from, u16(90 + frames * step)))
   angles.max_by(angle => light.brightness(direction + angle)) else panic("a step is less than 90°")
+}
+
+fn room_at_core(scope: Microscope, grain: u32, pause: Angle) -> Question? {
+  (column, row) = stage.pixel_over(scope.side, pause, scope.slice.grains[grain].core)
+  question = Question { grain, pause, column, row }
+  if has_room(scope, question) { question } else { none }
+}
+
+// The clear circle doesn't fit in the grain when its middle is at this column and row.
+spec fn is_cramped(scope: Microscope, grain: u32, pause: Angle, column: Size, row: Size) -> Bool {
+  not is_large_enough(scope, Question { grain, pause, column, row })
+}
+
+// A rock may have thousands of grains to try, so this goes by square tiles, most of which are ruled
+// out by one pixel.
+fn room_anywhere(scope: Microscope, grain: u32, pause: Angle) -> Question? {
+  claim match result {
+    some(found) => found.grain == grain and found.pause == pause and is_large_enough(scope, found)
+    none => every x: Size, y: Size { is_cramped(scope, grain, pause, x, y) }
+  }
+
+  tile = tile_width(scope.side)
+  for top in 0..scope.side by tile {
+    invariant every x: Size, y: Size {
+      if y < top { is_cramped(scope, grain, pause, x, y) }
+    }
+
+    for left in 0..scope.side by tile {
+      invariant every x in 0..left {
+        every y in top..top + tile { is_cramped(scope, grain, pause, x, y) }
+      }
+
+      if room_in_tile(scope, grain, pause, left, top) is some(question) { return question }
+    }
+  }
+
+  none
+}
+
+// A tile is so small that a clear circle whose middle is anywhere in it covers all of it.
+fn tile_width(side: PictureSide) -> Int { clear_radius(side) * 2 / 3 }
+
+fn room_in_tile(scope: Microscope, grain: u32, pause: Angle, left: Size, top: Size) -> Question? {
+  require left < scope.side, top < scope.side
+
+  spec width = tile_width(scope.side)
+  claim match result {
+    some(found) => found.grain == grain and found.pause == pause and is_large_enough(scope, found)
+    none => every x in left..left + width {
+      every y in top..top + width { is_cramped(scope, grain, pause, x, y) }
+    }
+  }
+
+  tile = tile_width(scope.side)
+  if scope.grain_at(pause, top * scope.side + left) != grain {
+    prove every x in left..left + tile {
+      every y in top..top + tile { is_cramped(scope, grain, pause, x, y) }
+    } by {
+      covers_its_tile(scope, Question { grain, pause, column: x, row: y }, left - x, top - y)
+    }
+
+    return none
+  }
+
+  for row in top..top + tile {
+    invariant every x in left..left + tile {
+      every y in top..row { is_cramped(scope, grain, pause, x, y) }
+    }
+
+    for column in left..left + tile {
+      invariant every x in left..column { is_cramped(scope, grain, pause, x, row) }
+
+      question = Question { grain, pause, column, row }
+      if has_room(scope, question) { return question }
+    }
+  }
+
+  none
+}
+
+proof fn covers_its_tile(scope: Microscope, question: Question, right: Int, down: Int) {
+  spec tile = tile_width(scope.side)
+  spec radius = clear_radius(scope.side)
+  claim if -tile < right <= 0 and -tile < down <= 0 and is_large_enough(scope, question) {
+    scope.grain_at(question.pause, (question.row + down) * scope.side + question.column + right)
+      == question.grain
+  }
+
+  prove if -tile < right <= 0 and -tile < down <= 0 {
+    right * right + down * down <= radius * radius
+  }
 }
 
 fn has_room(scope: Microscope, question: Question) -> Bool {

@@ -285,14 +285,20 @@ fn substitute(scope: Microscope, mineral: Size) -> u32 {
 }
 
 test "a larger grain is passed over if it hides its twins, or is too thin to see clearly" {
-  (seed, next_largest) = each((9, u32(44)), (25, u32(46)))
+  (seed, larger, next_largest) = each((9, u32(48), u32(44)), (27, u32(42), u32(57)))
   scope = four_minerals(seed)
 
-  // Grain 48 hides its twins in the first rock, and is thin in the second.
-  expect scope.slice.grains[48].mineral == 1 and scope.slice.grains[48].cut >= 0.6
-  expect fits_circle(scope.grains_at(0), 200, 48, 7) == (seed == 9)
-  expect area(scope, 48) > area(scope, next_largest)
+  // The larger grain hides its twins in the first rock, and is thin in the second.
+  expect scope.slice.grains[larger].mineral == 1 and scope.slice.grains[larger].cut >= 0.6
+  expect fits_circle(scope.grains_at(0), 200, larger, 7) == (seed == 9)
+  expect area(scope, larger) > area(scope, next_largest)
   expect substitute(scope, 1) == next_largest
+}
+
+test "a grain that has room only away from its core is taken for a mineral that was left out" {
+  scope = four_minerals(25)
+  expect substitute(scope, 1) == 48
+  expect chosen(scope, 99).all(question => question.grain != 48)
 }
 
 test "of two grains that tie, the one whose first pixel comes first is asked about" {
