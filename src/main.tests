@@ -932,3 +932,14 @@ test "--ask takes the largest muscovite, though it's only just wide enough" with
     expect last.mineral == "Muscovite" and last.retardation == retardation and last.pause == pause
   })
 }
+
+test "when a question's outline also rings lit crystals, the sheet says which grain to name"
+    with scenarios {
+  with_tool(() => {
+    rows = "{columns},shape,grain_mm\nOlivine,15,1,0.036,blocky,0.6\nGlass,85,2,0,irregular,4\n"
+    _ = printed_for(rows, "--questions 1")
+    expect papers.answers(saved_text("key.txt"))[0].mineral == "Glass"
+    expect saved_text("quiz.txt")
+      .contains("Name the grain that surrounds them, even if it's black.")
+  })
+}
