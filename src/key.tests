@@ -115,6 +115,8 @@ test "the students' sheet lists the minerals by name, with a blank for each answ
 
     Watch each outlined grain turn, and name its mineral when the stage pauses.
     An outlined grain shows from 60% to 100% of its mineral's highest retardation.
+    The outline also goes around any other grains that lie inside the one that's asked about.
+    The pause dims those. Name the grain that surrounds them, even if it's black.
 
     Grain 1: ______________________________
 
@@ -168,6 +170,23 @@ fn similar_minerals(kinds: Kinds) -> List<Mineral> {
       twins,
     }
   })
+}
+
+test "every sheet that has a question says how to read the outline, and no other does" (
+  kinds: Kinds,
+  thickness: light.Thickness,
+  question_count: quiz.QuestionCount,
+  has_plain: Bool,
+) {
+  rock = similar_minerals(kinds)
+  expect student_sheet(rock, thickness, question_count, has_plain).count("""
+    An outlined grain shows from 60% to 100% of its mineral's highest retardation.
+    The outline also goes around any other grains that lie inside the one that's asked about.
+    The pause dims those. Name the grain that surrounds them, even if it's black.
+
+    """)
+    == 1
+  expect not student_sheet(rock, thickness, 0, has_plain).contains(each("outline", "pause"))
 }
 
 // To an eye, everything up to 10 nm is the same black, and everything over 3,300 the same gray.
