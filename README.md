@@ -18,7 +18,7 @@ The folder has to be new or empty. With the usual options, a lesson takes a few 
 | loop/00000.ppm, … | One clockwise turn. The view is 4 mm across, and the filters are level and upright. |
 | plain/00000.ppm, … | With `--plain`, the same turn in plain light. |
 | quiz/00000.ppm, … | For each question, a grain is outlined, the stage turns at least a quarter from its last stop, and it pauses where the grain's color shows best. |
-| quiz.txt | A sheet for the students, with the minerals to choose from. |
+| quiz.txt | A sheet for the students, with the minerals to choose from, and how to read an outline that has other grains inside it. |
 | colors.svg | With `--plain`, a chart for the students of each mineral's two colors. |
 | key.txt | Each grain's mineral, retardation and dark angles, any other right answers, and each mineral's share of the pixels. |
 | key.svg | A map of the pixels that were counted, with the quiz's grains numbered. |

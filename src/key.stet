@@ -121,6 +121,8 @@ pub fn student_sheet(
   if question_count > 0 {
     sheet += "\nWatch each outlined grain turn, and name its mineral when the stage pauses.\n"
     sheet += "An outlined grain shows from {quiz.least_percent}% to 100% of its mineral's highest retardation.\n"
+    sheet += "The outline also goes around any other grains that lie inside the one that's asked about.\n"
+    sheet += "The pause dims those. Name the grain that surrounds them, even if it's black.\n"
   }
 
   for number in 1..=question_count {
