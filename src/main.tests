@@ -943,3 +943,12 @@ test "when a question's outline also rings lit crystals, the sheet says which gr
       .contains("Name the grain that surrounds them, even if it's black.")
   })
 }
+
+test "a second --ask is refused" with scenarios {
+  with_tool(() => {
+    scenarios.write_file("rock.csv", granite)
+    options = "--size 200 --step 30 --pause 1 --seed 3 --ask Hornblende --ask Quartz"
+    expect run_command("rock.csv -o out {options}")
+      == CommandResult { exit_code: 2, stderr: "rockslice: --ask can be given only once\n" }
+  })
+}
