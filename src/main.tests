@@ -952,3 +952,33 @@ test "a second --ask is refused" with scenarios {
       == CommandResult { exit_code: 2, stderr: "rockslice: --ask can be given only once\n" }
   })
 }
+
+type AskedName = Int where 0 <= it <= 3
+
+// Each has a name, and says whether an = joins that to its option.
+type Asks = List<(AskedName, Bool)> where 2 <= it.size <= 4
+
+test "more than one --ask saves nothing, whatever their names and places" (asks: Asks)
+    with scenarios {
+  with_tool(() => {
+    words = asks.map(((name, is_joined)) => {
+      "--ask{if is_joined { "=" } else { " " }}{["Garnet", "garnet", "Albite", "Zircon"][name]}"
+    })
+
+    split = each(0, 1, words.size)
+    expect run_command("{words[..split].join(" ")} {small} -o out {words[split..].join(" ")}")
+      == CommandResult { exit_code: 2, stderr: "rockslice: --ask can be given only once\n" }
+    scenarios.main_host().edit_disk(disk => { expect disk.changes_tried == 0 })
+  })
+}
+
+test "of any other option that's repeated, the last counts" with scenarios {
+  with_tool(() => {
+    earlier =
+      "-o other --seed 9 --thickness 60 --size 300 --step 15 --questions 4 --pause 1 --plain"
+    later = "{small} --seed 2 --thickness 20 --plain --ask Garnet"
+    repeated = run_command("{earlier} {later} -o out")
+    expect repeated.exit_code == 0 and repeated == run_command("{later} -o once")
+    expect saved_files("out/quiz") == saved_files("once/quiz")
+  })
+}
