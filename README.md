@@ -40,7 +40,7 @@ the quiz's grains, the map and the shares are the same as without the option.
 
 ## Asking about this week's mineral
 `--ask NAME` has the quiz ask about one mineral of your table. Case doesn't matter, and a name that isn't in
-the table is refused. As with any option, if you give it twice, only the last counts.
+the table is refused. So is a second `--ask`, even for the same name. For any other option, the last counts.
 
 If a question is already about a grain of that mineral, the lesson is the same as without the option. Being
 under `Also accept` doesn't count. Otherwise the last question is about the mineral's grain that covers the most

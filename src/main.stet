@@ -29,7 +29,7 @@ data Options {
   questions: QuestionCount = 5,  // how many grains the quiz asks about
   pause: PauseFrames = 24,       // how many frames each pause lasts
   plain: Bool,                   // also show plain light, with the upper filter out
-  ask: Text?,                    // have the quiz ask about this mineral, or warn if it can't
+  ask: List<Text>,               // have the quiz ask about this mineral, or warn if it can't
 }
 
 Options is cli.Cli {
@@ -126,14 +126,23 @@ fn report(exit_code: u8, message: Str) -> u8 {
 }
 
 fn main() -> u8 {
-  options = cli.read<Options>("rockslice") catch e { return cli.report(e) }
+  options = cli.read<Options>("rockslice", prints_help: false) catch e {
+    if e.reason is not :help { return cli.report(e) }
+
+    // `ask` is a List only so that a second one can be refused, so the help mustn't offer that.
+    for line in e.help { Console.print("{line}".replace(" (can be repeated)", "")) }
+    return 0
+  }
+
+  if options.ask.size > 1 { return report(2, "--ask can be given only once") }
+
   text = io.read_text(options.table_file.path()) catch e { return report(2, "{e}") }
   rock = minerals.parse(text) catch e {
     return report(2, "{options.table_file.text()}: {e.message}")
   }
 
   var asked_for: Size? = none
-  if options.ask is some(name) {
+  if options.ask.first() is some(name) {
     asked_for = minerals.find(rock, name)
     if asked_for is none {
       return report(2, "--ask: \"{name}\" isn't in {options.table_file.text()}")

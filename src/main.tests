@@ -785,9 +785,11 @@ test "--ask for a mineral that isn't in the table is refused, and nothing is sav
   })
 }
 
-test "the help gives --ask" with scenarios {
+test "the help gives --ask, and doesn't offer to repeat it" with scenarios {
   with_tool(() => {
-    expect run_command("--help").stdout.contains("\n  --ask NAME ")
+    result = run_command(each("--help", "-h"))
+    expect result.exit_code == 0 and result.stdout.contains("\n  --ask NAME ")
+    expect result.stdout.contains("or warn if it can't\n") and not result.stdout.contains("repeat")
   })
 }
 
