@@ -1,4 +1,6 @@
 # Reviews
+Each review describes the commit that it names. Both bugs below have since been fixed, and so have the gaps about
+a second `--ask`, answers that no eye could rule out, and a black groundmass. The other gaps still stand.
 
 ## 2027-01-07, at c28a748
 
