@@ -6,7 +6,7 @@ import ./reel
 import ./stage { Angle }
 import ./viewer
 import ./minerals { Mineral, Shape }
-import ./samples { albite, garnet, olivine, scope_of }
+import ./samples { albite, garnet, olivine, questions_of, scope_of }
 
 test "the key gives the counted shares, beside the table's" {
   scope = scope_of([garnet, olivine, albite, Mineral { ..garnet, name: "Absent", proportion: 0 }])
@@ -26,8 +26,7 @@ test "the key gives the counted shares, beside the table's" {
 
 test "the key names the mineral of the grain that each pause leaves undimmed" {
   scope = scope_of([garnet, olivine, albite], each(1..=3))
-  var rng = random.new(1)
-  questions = quiz.choose(edit rng, scope, 5, 6)
+  questions = questions_of(scope, 6)
   lines = text(scope, questions, census.of(scope), has_plain: false).lines()
   for shot in reel.shots(questions, 5, 1, has_plain: false).filter(shot => shot.is_pause) {
     (marked, plain) = (reel.draw(scope, questions, shot), scope.frame(shot.angle))
@@ -86,8 +85,7 @@ test "a student can see some of each quiz grain go dark at each angle that the k
   // The last mineral to crystallize is hemmed in, so some of its grains are lopsided.
   late = Mineral { ..albite, twins, shape, grain_mm: if is_coarse { 1.5 } else { 0.5 } }
   scope = scope_of([garnet, olivine, late], seed)
-  var rng = random.new(seed)
-  for question in quiz.choose(edit rng, scope, 30, 99) {
+  for question in questions_of(scope, 99, 30, seed) {
     for word in dark_angles(scope.slice.grains[question.grain]).replace("°", " ").words() {
       angle = word.to_int() else continue
       expect dark_area(scope, question.grain, angle) >= 9  // A patch that's 3 wide.
@@ -127,8 +125,7 @@ test "the students' sheet lists the minerals by name, with a blank for each answ
 
 test "each row of the key describes its own question's grain" {
   scope = scope_of([garnet, olivine, albite])
-  var rng = random.new(1)
-  questions = quiz.choose(edit rng, scope, 5, 12)
+  questions = questions_of(scope, 12)
   lines = text(scope, questions, census.of(scope), has_plain: false).lines()
   expect questions.size == 12
   for index, question in questions {
@@ -237,8 +234,7 @@ test "with plain light, another mineral has to be within 32 in each primary of b
   // Its colors are right, but it doesn't split light enough.
   weak = Mineral { ..own, name: "Weak", proportion: 0, birefringence: 0.001 }
   scope = scope_of([own, other, weak])
-  var rng = random.new(1)
-  questions = quiz.choose(edit rng, scope, 30, 1)
+  questions = questions_of(scope, 1, 30)
   for has_plain in [false, true] {
     expect papers.answers(text(scope, questions, census.of(scope), has_plain))[0].others.join(",")
       == if has_plain and gap.abs() == 33 { "" } else { "Other" }

@@ -1,7 +1,6 @@
-import random
 import ./minerals { Mineral }
 import ./papers
-import ./samples { albite, garnet, olivine, scope_of }
+import ./samples { albite, garnet, olivine, questions_of, scope_of }
 
 test "each mineral's area on the map is its count" {
   counted = census.of(scope_of([garnet, olivine, albite]))
@@ -15,8 +14,7 @@ test "each mineral's area on the map is its count" {
 
 test "each number is on its grain" {
   scope = scope_of([garnet, olivine, albite], side: 600)
-  var rng = random.new(1)
-  for question in quiz.choose(edit rng, scope, 5, 20) {
+  for question in questions_of(scope, 20) {
     parts = number_badge(scope, question, 1).text()
     numbers = parts.split('\'').filter_map(part => part.to_int())
     expect scope.grain_at(0, numbers[1] * 600 + numbers[0]) == question.grain

@@ -3,15 +3,14 @@ import system { FakeDisk }
 import ./light
 import ./minerals { Birefringence, GrainSize, Mineral, Shape, Twins }
 import ./papers
-import ./samples { garnet, olivine, scope_of }
+import ./samples { garnet, olivine, questions_of, scope_of }
 import ./viewer
 
 with Fs, Disk, FileInfo, FileControl = FakeDisk.new()
 
 fn save_all(folder: Path) {
   scope = scope_of([garnet, olivine])
-  var rng = random.new(1)
-  questions = quiz.choose(edit rng, scope, 30, 1)
+  questions = questions_of(scope, 1, 30)
   for view in View.all { _ = save_loop(folder, scope, 30, view) }
   _ = save_quiz(folder, scope, questions, reel.shots(questions, 30, 1, has_plain: false))
   save_papers(folder, scope, questions, has_plain: true)

@@ -904,16 +904,6 @@ test "a black grain's colors still count, and a 60% limit of 11 nm isn't black" 
   })
 }
 
-const granite = """
-  {columns},twins,shape,grain_mm,color,color_across
-  Garnet,4,1,0,none,blocky,0.3,#f0c8c0,
-  Hornblende,12,2,0.023,simple,blocky,0.3,#46744a,#c5c67c
-  Muscovite,14,2,0.04,none,lath,0.25,,
-  Plagioclase,26,3,0.009,striped,blocky,0.45,,
-  Orthoclase,16,4,0.007,simple,blocky,0.45,#f1ebe3,
-  Quartz,28,4,0.009,none,irregular,0.3,,
-  """
-
 test "--ask takes the largest muscovite, though it's only just wide enough" with scenarios {
   set_time_limit(120s)
   with_tool(() => {
@@ -923,7 +913,7 @@ test "--ask takes the largest muscovite, though it's only just wide enough" with
       (228, 5, 163, 136, 1107, 315),
       (228, 15, 163, 46, 1107, 315),
     )
-    scenarios.write_file("rock.csv", granite)
+    scenarios.write_file("rock.csv", samples.granite_table)
     expect run_command("rock.csv -o out --seed {seed} --step {step} --pause 1 --ask Muscovite")
       == CommandResult {
         exit_code: 0,
@@ -948,7 +938,7 @@ test "when a question's outline also rings lit crystals, the sheet says which gr
 
 test "a second --ask is refused" with scenarios {
   with_tool(() => {
-    scenarios.write_file("rock.csv", granite)
+    scenarios.write_file("rock.csv", samples.granite_table)
     options = "--size 200 --step 30 --pause 1 --seed 3 --ask Hornblende --ask Quartz"
     expect run_command("rock.csv -o out {options}")
       == CommandResult { exit_code: 2, stderr: "rockslice: --ask can be given only once\n" }

@@ -1,10 +1,5 @@
 import ./minerals { Mineral, Shape }
-import ./samples { albite, biotite, garnet, olivine, scope_of }
-
-fn chosen(scope: Microscope, wanted: QuestionCount, step: Step = 5) -> List<Question> {
-  var rng = random.new(1)
-  choose(edit rng, scope, step, wanted)
-}
+import ./samples { albite, biotite, garnet, granite_table, olivine, questions_of, scope_of }
 
 fn mineral_of(scope: Microscope, question: Question) -> Int {
   scope.slice.grains[question.grain].mineral
@@ -12,14 +7,14 @@ fn mineral_of(scope: Microscope, question: Question) -> Int {
 
 test "each mineral is asked about before any is repeated, however rare it is" {
   scope = scope_of([Mineral { ..garnet, proportion: 5 }, olivine, albite], each(1..=4))
-  questions = chosen(scope, 5)
+  questions = questions_of(scope, 5)
   expect questions.size == 5
   expect questions[..3].map(question => mineral_of(scope, question)).sorted() == [0, 1, 2]
 }
 
 test "asking for too many gives each suitable grain once, and no small or dull one" {
   scope = scope_of([garnet, olivine, albite], each(1..=4))
-  questions = chosen(scope, 99)
+  questions = questions_of(scope, 99)
   expect 15 <= questions.size < scope.slice.grains.size
   expect Set.of(questions.map(question => question.grain)).size == questions.size
   for question in questions {
@@ -32,7 +27,7 @@ test "asking for too many gives each suitable grain once, and no small or dull o
 }
 
 test "a rock of specks has no questions" {
-  expect chosen(scope_of([Mineral { ..olivine, grain_mm: 0.05 }]), 5).is_empty()
+  expect questions_of(scope_of([Mineral { ..olivine, grain_mm: 0.05 }]), 5).is_empty()
 }
 
 test "a long, thin grain isn't asked about, though its area would do" {
@@ -40,7 +35,7 @@ test "a long, thin grain isn't asked about, though its area would do" {
   scope = scope_of([needles, Mineral { ..olivine, proportion: 49, grain_mm: 4 }])
   shown = List.filled_by(200 * 200, pixel => scope.grain_at(0, pixel))
   expect scope.slice.grains[0].mineral == 0 and shown.count(grain => grain == 0) > 113
-  expect chosen(scope, 99)
+  expect questions_of(scope, 99)
       .map(question => mineral_of(scope, question))
       .count(mineral => mineral == 0)
     == 0
@@ -76,7 +71,7 @@ test "a grain that's mostly twin isn't paused on where the twin is dark" {
   // Each of these rocks has a grain that shows under a quarter of its color when its host is lit.
   scope =
     scope_of([garnet, Mineral { ..olivine, twins: :simple, order: 4 }, albite], each(5, 11, 12, 13))
-  for question in chosen(scope, 99) { expect lit_part(scope, question) > 0.48 }
+  for question in questions_of(scope, 99) { expect lit_part(scope, question) > 0.48 }
 }
 
 // Tries the circle at every pixel.
@@ -100,7 +95,7 @@ fn fits_circle(shown: [u32?], side: Int, grain: u32, radius: Int) -> Bool {
 test "no bright grain with two pixels to spare is left out, and no cramped one is let in" {
   (side, radius) = each((200, 6), (480, 8))
   scope = scope_of([garnet, olivine, albite], each(1, 2), side)
-  asked = chosen(scope, 99).map(question => question.grain)
+  asked = questions_of(scope, 99).map(question => question.grain)
   shown = List.filled_by(side * side, pixel => scope.grain_at(0, pixel))
   for index, grain in scope.slice.grains {
     if asked.has(u32(index)) {
@@ -116,25 +111,15 @@ test "the minerals aren't asked about in an order that a student could guess" {
   scope = scope_of([garnet, olivine, albite])
   var orders = Set<List<Int>>()
   for seed in 0..40 {
-    var rng = random.new(seed)
-    orders.add(choose(edit rng, scope, 30, 3).map(question => mineral_of(scope, question)))
+    orders.add(questions_of(scope, 3, 30, seed).map(question => mineral_of(scope, question)))
   }
 
   expect orders.size == 6
 }
 
 test "orthoclase whose twin can't be seen, and so looks like quartz, isn't asked about" {
-  granite = minerals.parse("""
-    name,proportion,order,birefringence,twins,shape,grain_mm
-    Garnet,4,1,0,none,blocky,0.3
-    Hornblende,12,2,0.023,simple,blocky,0.3
-    Muscovite,14,2,0.04,none,lath,0.25
-    Plagioclase,26,3,0.009,striped,blocky,0.45
-    Orthoclase,16,4,0.007,simple,blocky,0.45
-    Quartz,28,4,0.009,none,irregular,0.3
-    """)
   var rng = random.new(6)
-  scope = microscope.prepare(edit rng, granite, 600, 30)
+  scope = microscope.prepare(edit rng, minerals.parse(granite_table), 600, 30)
   [question] = choose(edit rng, scope, 5, 5).filter(asked => mineral_of(scope, asked) == 4)
     else panic("one question is about orthoclase")
   cells = List
@@ -188,7 +173,7 @@ test "a twinned grain is passed over exactly when a student couldn't see its kin
   for grain_mm in [0.5, 1.5] {
     striped = Mineral { ..albite, shape, grain_mm }
     scope = scope_of([biotite, Mineral { ..olivine, twins: :simple }, striped], seed)
-    for question in chosen(scope, 99, 30) {
+    for question in questions_of(scope, 99, 30) {
       expect shows_its_twins(scope, question.grain, question.pause)
     }
 
@@ -241,7 +226,7 @@ fn four_minerals(seed: Int) -> Microscope {
 test "a mineral that was left out gets the last question, and one that wasn't changes nothing" {
   scope = four_minerals(each(1..=8))
   (wanted, step) = each((1, 30), (2, 10), (3, 5))
-  before = chosen(scope, wanted, step)
+  before = questions_of(scope, wanted, step)
   for mineral in 0..4 {
     after = including(scope, before, mineral, step)
     from = if wanted == 1 { 0 } else { before[wanted - 2].pause }
@@ -269,7 +254,7 @@ test "a mineral whose grains are barely wide enough gets its largest that is, if
   ] {
     scope = scope_of([Mineral { ..garnet, grain_mm: 1 }, narrow, albite], seed)
     step: Step = [3, 10, 30][seed % 3]
-    before = chosen(scope, 3, step).filter(question => mineral_of(scope, question) != 1)
+    before = questions_of(scope, 3, step).filter(question => mineral_of(scope, question) != 1)
     after = including(scope, before[..1], 1, step)
     expect after[0].grain == (best_grain(scope, 1, 0, step) else before[0].grain)
   }
@@ -279,7 +264,7 @@ fn area(scope: Microscope, grain: u32) -> Int { scope.grains_at(0).count(seen =>
 
 // Returns the grain that takes over a quiz whose one question is about another mineral.
 fn substitute(scope: Microscope, mineral: Size) -> u32 {
-  before = chosen(scope, 1)
+  before = questions_of(scope, 1)
   expect mineral_of(scope, before[0]) != mineral
   including(scope, before, mineral)[0].grain
 }
@@ -298,7 +283,7 @@ test "a larger grain is passed over if it hides its twins, or is too thin to see
 test "a grain that has room only away from its core is taken for a mineral that was left out" {
   scope = four_minerals(25)
   expect substitute(scope, 1) == 48
-  expect chosen(scope, 99).all(question => question.grain != 48)
+  expect questions_of(scope, 99).all(question => question.grain != 48)
 }
 
 test "of two grains that tie, the one whose first pixel comes first is asked about" {
@@ -317,7 +302,7 @@ test "a mineral that has only specks or needles, or no grains, leaves the quiz a
     Mineral { ..garnet, proportion: 0 },
   )
   scope = scope_of([unseen, Mineral { ..olivine, proportion: 49 }])
-  before = chosen(scope, each(1, 3, 99))
+  before = questions_of(scope, each(1, 3, 99))
   expect not before.is_empty() and including(scope, before, 0) == before
 }
 

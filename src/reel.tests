@@ -1,15 +1,9 @@
-import random
 import ./minerals { Mineral }
-import ./samples { albite, biotite, garnet, magnetite, olivine, scope_of }
-
-fn questions_of(scope: Microscope, step: Step) -> List<Question> {
-  var rng = random.new(1)
-  quiz.choose(edit rng, scope, step, 6)
-}
+import ./samples { albite, biotite, garnet, magnetite, olivine, questions_of, scope_of }
 
 test "the stage turns smoothly, and pauses once for each question" {
   step: Step = each(1, 5, 18, 30)
-  questions = questions_of(scope_of([garnet, olivine, albite]), step)
+  questions = questions_of(scope_of([garnet, olivine, albite]), 6, step)
   reel = shots(questions, step, 7, has_plain: false)
   for number, shot in reel {
     expect shot.angle == number * step % 360
@@ -27,7 +21,7 @@ test "the stage turns smoothly, and pauses once for each question" {
 
 test "the outline goes all the way around the grain, and a pause dims only the rest" {
   scope = scope_of([garnet, olivine, albite])
-  questions = questions_of(scope, 30)
+  questions = questions_of(scope, 6, 30)
   for shot in shots(questions, 30, 1, has_plain: false) {
     marked = draw(scope, questions, shot)
     plain = scope.frame(shot.angle, "Grain {shot.question + 1}")
@@ -50,7 +44,7 @@ test "the outline goes all the way around the grain, and a pause dims only the r
 
 test "a grain that fills the view is outlined on the dial" {
   scope = scope_of([Mineral { ..garnet, grain_mm: 4 }])
-  questions = questions_of(scope, 30)
+  questions = questions_of(scope, 6, 30)
   expect scope.slice.grains.size == 1 and questions.size == 1
   expect draw(scope, questions, shots(questions, 30, 1, has_plain: false)[0]).pixels[100 * 200 + 9]
     == dial.highlight
@@ -69,7 +63,7 @@ test "the outline is a thin yellow line with a black border, so it shows against
 
 test "each question begins with a whole plain turn, and the stage still never jumps" {
   step: Step = each(1, 5, 18, 30)
-  questions = questions_of(scope_of([magnetite, biotite, albite]), step)
+  questions = questions_of(scope_of([magnetite, biotite, albite]), 6, step)
   reel = shots(questions, step, 7, has_plain: true)
   for number, shot in reel { expect shot.angle == number * step % 360 }
   expect reel.filter(shot => shot.view is :crossed) == shots(questions, step, 7, has_plain: false)
@@ -87,7 +81,7 @@ test "each question begins with a whole plain turn, and the stage still never ju
 test "a plain quiz frame repeats after a half turn, with its outline" {
   side = each(200, 201)
   scope = scope_of([magnetite, biotite, albite], side: side)
-  questions = questions_of(scope, 30)
+  questions = questions_of(scope, 6, 30)
   for question in 0..questions.size {
     frames = plain_turn(question, 60, 30).map(shot => draw(scope, questions, shot))
     for pixel in 0..side * side {

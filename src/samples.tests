@@ -1,9 +1,10 @@
-// Rocks for the other tests to look at.
+// Rocks and quizzes for the other tests to look at.
 import random
 import ./microscope { Microscope }
 import ./minerals { Mineral }
 import ./picture { Rgb }
-import ./stage { PictureSide }
+import ./quiz { Question, QuestionCount }
+import ./stage { PictureSide, Step }
 
 pub const garnet = Mineral { name: "Garnet", proportion: 20, order: 1, birefringence: 0 }
 pub const olivine = Mineral { name: "Olivine", proportion: 30, order: 2, birefringence: 0.035 }
@@ -33,7 +34,19 @@ pub const biotite = Mineral {
   color_across: Rgb { red: 0xe8, green: 0xd8, blue: 0xa0 },
 }
 
+pub const granite_table: Str = embed "../rocks/granite.csv"
+
 pub fn scope_of(minerals: [Mineral], seed: Int = 1, side: PictureSide = 200) -> Microscope {
   var rng = random.new(seed)
   microscope.prepare(edit rng, minerals, side, 30)
+}
+
+pub fn questions_of(
+  scope: Microscope,
+  wanted: QuestionCount,
+  step: Step = 5,
+  seed: Int = 1,
+) -> List<Question> {
+  var rng = random.new(seed)
+  quiz.choose(edit rng, scope, step, wanted)
 }
