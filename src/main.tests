@@ -1,35 +1,19 @@
 // These tests run the real main on a simulated machine.
 import colors
 import server/scenarios { CommandResult, read_file_bytes, run_command, start_command }
+import ./end_to_end/saved
+import ./end_to_end/tables { albite_rock, coarse_rock, columns, two_black_minerals }
+import ./end_to_end/tool { expect_untouched_disk, printed_for, quick, run, small, with_table }
 import ./dial
 import ./papers
 import ./picture { Picture, Rgb }
 import ./samples
 import ./viewer
 
-const rock = """
-  name,proportion,order,birefringence,twins
-  Garnet,25,1,0,none
-  Albite,75,2,0.009,striped
-  """
-
-fn with_tool(scene: fn()) {
-  scenarios.run(
-    main,
-    autostart: false,
-    files: [("rock.csv", rock), ("bad.csv", "name,proportion\n")],
-    scene,
-  )
-}
-
-// A lesson that's as small as can be.
-const small = "rock.csv --size 200 --step 30 --questions 2 --pause 3"
-
 test "the loop is one whole turn" with scenarios {
-  with_tool(() => {
-    expect run_command("{small} -o out").stdout.contains("The loop has 12 frames.")
-    var rng = random.new(1)
-    scope = microscope.prepare(edit rng, minerals.parse(rock), 200, 30)
+  with_table(albite_rock, () => {
+    expect run(small).stdout.contains("The loop has 12 frames.")
+    scope = samples.scope_of(minerals.parse(albite_rock))
     for number in 0..12 {
       expect read_file_bytes("out/loop/{number.zero_pad(5)}.ppm") == scope.frame(30 * number).ppm()
     }
@@ -39,57 +23,30 @@ test "the loop is one whole turn" with scenarios {
 }
 
 test "the quiz pauses by repeating a frame" with scenarios {
-  with_tool(() => {
-    result = run_command("{small} -o out")
-    var frames = List<List<u8>>()
-    while read_file_bytes("out/quiz/{frames.size.zero_pad(5)}.ppm") is some(frame) {
-      frames.push(frame)
-    }
-
+  with_table(albite_rock, () => {
+    result = run(small)
+    frames = saved.files("out/quiz")
     expect result.stdout.ends_with("The quiz has 2 questions in {frames.size} frames.\n")
       and result.stderr == ""
-    expect frames.chunks_by(frame => frame).map(run => run.size).filter(size => size > 1) == [3, 3]
+    expect frames.chunks_by(frame => frame).map(same => same.size).filter(size => size > 1)
+      == [3, 3]
   })
 }
 
-// The next tests look only at the saved files, as the instructor and her students do.
-fn save_graded_lesson(seed: Int) {
-  scenarios.write_file(
-    "rock.csv",
-    """
-      name,proportion,order,birefringence,twins,grain_mm
-      Olivine,30,2,0.035,none,0.6
-      Garnet,20,1,0,none,0.6
-      Augite,25,3,0.02,simple,0.7
-      Albite,25,3,0.009,striped,0.7
-      """,
-  )
-  options = "--size 200 --step 30 --questions 6 --pause 2 --thickness 45 --seed {seed}"
-  expect run_command("rock.csv -o out {options}").exit_code == 0
-}
+const graded_rock = """
+  {columns},twins,grain_mm
+  Olivine,30,2,0.035,none,0.6
+  Garnet,20,1,0,none,0.6
+  Augite,25,3,0.02,simple,0.7
+  Albite,25,3,0.009,striped,0.7
+  """
 
-fn saved_text(name: Str) -> Text {
-  scenarios.read_file("out/{name}") else panic("it wasn't saved")
-}
-
-fn saved_files(folder: Str) -> List<List<u8>> {
-  var files = List<List<u8>>()
-  while read_file_bytes("{folder}/{files.size.zero_pad(5)}.ppm") is some(file) { files.push(file) }
-  files
-}
-
-fn saved_frames(folder: Str) -> List<Picture> {
-  saved_files("out/{folder}").map(file => viewer.from_ppm(file, 200))
-}
-
-fn saved_pauses() -> List<Picture> {
-  saved_frames("quiz").chunks_by(frame => frame).filter(run => run.size > 1).map(run => copy run[0])
-}
+const graded = "--size 200 --step 30 --questions 6 --pause 2 --thickness 45"
 
 test "the frames' numbers and angles are the key's" with scenarios {
-  with_tool(() => {
-    save_graded_lesson(each(1, 2))
-    answers = papers.answers(saved_text("key.txt"))
+  with_table(graded_rock, () => {
+    _ = printed_for("{graded} --seed {each(1, 2)}")
+    answers = saved.answers()
     expect answers.map(answer => answer.number) == [1, 2, 3, 4, 5, 6]
 
     // Each number stays up until the end of its pause, and the stage never skips a step.
@@ -104,7 +61,7 @@ test "the frames' numbers and angles are the key's" with scenarios {
       angle = (angle + 30) % 360
     }
 
-    expect saved_frames("quiz")
+    expect saved.frames("quiz")
         .map(frame => "{viewer.text_in(frame, :top_left)} at {viewer.text_in(frame, :top_right)}")
       == expected
   })
@@ -125,10 +82,10 @@ fn hue_of(shown: [Rgb]) -> [F64; 3] {
 
 test "each pause outlines the grain that has its number on the map, and the key describes it"
     with scenarios {
-  with_tool(() => {
-    save_graded_lesson(each(1, 2, 3))
-    (map, pauses, loop_frames) = (saved_text("key.svg"), saved_pauses(), saved_frames("loop"))
-    (answers, mapped) = (papers.answers(saved_text("key.txt")), papers.mapped_minerals(map))
+  with_table(graded_rock, () => {
+    _ = printed_for("{graded} --seed {each(1, 2, 3)}")
+    (map, pauses, loop_frames) = (saved.text("key.svg"), saved.pauses(), saved.frames("loop"))
+    (answers, mapped) = (saved.answers(), papers.mapped_minerals(map))
     expect answers.size == 6 and pauses.size == 6
     for index, answer in answers {
       badge = papers.badge(map, answer.number)
@@ -166,9 +123,9 @@ test "each pause outlines the grain that has its number on the map, and the key 
 }
 
 test "the students' sheet is for the thickness and the questions that were saved" with scenarios {
-  with_tool(() => {
-    save_graded_lesson(1)
-    sheet = saved_text("quiz.txt")
+  with_table(graded_rock, () => {
+    _ = printed_for(graded)
+    sheet = saved.text("quiz.txt")
     expect sheet.contains("This slice is 45 µm thick") and sheet.count(": ____") == 6
     expect sheet.contains("""
       Albite   0.009          405 nm, order 1      striped     ______ %
@@ -179,21 +136,10 @@ test "the students' sheet is for the thickness and the questions that were saved
   })
 }
 
-const columns = "name,proportion,order,birefringence"
-
-// Saves a lesson about this table, and returns what the command printed.
-fn printed_for(rows: Str, options: Str = "--size 200") -> Text {
-  scenarios.write_file("rock.csv", rows)
-  result = run_command("rock.csv --out out --step 30 --pause 1 {options}")
-  expect result.exit_code == 0 and result.stderr == ""
-  result.stdout
-}
-
 test "the key accepts either of two black minerals for a black grain" with scenarios {
-  with_tool(() => {
-    rows = "{columns}\nGarnet,20,1,0\nMagnetite,15,1,0\nQuartz,65,2,0.009\n"
-    printed = printed_for(rows, "--size 200 --questions 3")
-    expect saved_text("key.txt").contains("""
+  with_table(two_black_minerals, () => {
+    printed = printed_for("{quick} --questions 3")
+    expect saved.text("key.txt").contains("""
       Grain  Mineral    Pauses at  Retardation      Dark at (and every 90° after)  Also accept
           1  Quartz          150°  206 nm, order 1  22°
           2  Garnet          270°  none             every angle                    Magnetite
@@ -210,22 +156,18 @@ test "the key accepts either of two black minerals for a black grain" with scena
   })
 }
 
-fn saved_others() -> List<Text> {
-  papers.answers(saved_text("key.txt")).map(answer => answer.others.join(" or "))
-}
-
 test "a mica is accepted for the other only where their ranges overlap" with scenarios {
-  with_tool(() => {
-    schist = """
-      {columns},twins,shape,grain_mm
-      Garnet,10,1,0,none,blocky,0.9
-      Magnetite,3,1,0,none,blocky,0.2
-      Biotite,15,2,0.045,none,lath,0.3
-      Muscovite,25,2,0.040,none,lath,0.3
-      Plagioclase,12,3,0.009,striped,blocky,0.3
-      Quartz,35,4,0.009,none,irregular,0.25
-      """
-    expect printed_for(schist, "--size 400 --questions 12") == """
+  schist = """
+    {columns},twins,shape,grain_mm
+    Garnet,10,1,0,none,blocky,0.9
+    Magnetite,3,1,0,none,blocky,0.2
+    Biotite,15,2,0.045,none,lath,0.3
+    Muscovite,25,2,0.040,none,lath,0.3
+    Plagioclase,12,3,0.009,striped,blocky,0.3
+    Quartz,35,4,0.009,none,irregular,0.25
+    """
+  with_table(schist, () => {
+    expect printed_for("--step 30 --pause 1 --size 400 --questions 12") == """
       Grew 196 grains.
       The loop has 12 frames.
       The quiz has 12 questions in 44 frames.
@@ -234,7 +176,7 @@ test "a mica is accepted for the other only where their ranges overlap" with sce
       """
 
     // Muscovite reaches only 1,200 nm.
-    expect papers.answers(saved_text("key.txt"))
+    expect saved.answers()
         .map(answer => "{answer.mineral} {answer.retardation} {answer.others.join(" or ")}")
       == [
         "Garnet 0 Magnetite",
@@ -254,10 +196,10 @@ test "a mica is accepted for the other only where their ranges overlap" with sce
 }
 
 test "twins tell two gray minerals apart, so there's no extra column or line" with scenarios {
-  with_tool(() => {
-    expect printed_for("{columns},twins\nPlagioclase,50,1,0.009,striped\nQuartz,50,2,0.009,none\n")
+  with_table("{columns},twins\nPlagioclase,50,1,0.009,striped\nQuartz,50,2,0.009,none\n", () => {
+    expect printed_for(quick)
       == "Grew 65 grains.\nThe loop has 12 frames.\nThe quiz has 5 questions in 18 frames.\n"
-    expect not saved_text("key.txt").contains("Also accept")
+    expect not saved.text("key.txt").contains("Also accept")
   })
 }
 
@@ -266,43 +208,42 @@ const five_questions =
 
 test "a black grain's twins don't count, and a mineral that's only on the sheet fits"
     with scenarios {
-  with_tool(() => {
-    expect printed_for("{columns},twins\nGarnet,100,1,0,none\nLeucite,0,1,0,striped\n")
+  with_table("{columns},twins\nGarnet,100,1,0,none\nLeucite,0,1,0,striped\n", () => {
+    expect printed_for(quick)
       == five_questions + "More than one mineral fits 5 of the quiz's grains.\n"
-    expect saved_others() == List.filled(5, "Leucite")
+    expect saved.other_answers() == List.filled(5, "Leucite")
   })
 }
 
 // In the next two tests, grain 2 shows 1,080 nm, and grain 5 shows 816.
 test "both ends of a mineral's range fit" with scenarios {
-  with_tool(() => {
+  with_table("{columns}\nOlivine,100,1,0.036\nLow,0,1,0.0272\nHigh,0,1,0.060033\n", () => {
     // Low reaches 816 nm, and High allows 1,080 to 1,801.
-    expect printed_for("{columns}\nOlivine,100,1,0.036\nLow,0,1,0.0272\nHigh,0,1,0.060033\n")
+    expect printed_for(quick)
       == five_questions + "More than one mineral fits 2 of the quiz's grains.\n"
-    expect saved_others() == ["", "High", "", "", "Low"]
+    expect saved.other_answers() == ["", "High", "", "", "Low"]
   })
 }
 
 test "a nanometer beyond either end doesn't fit" with scenarios {
-  with_tool(() => {
+  with_table("{columns}\nOlivine,100,1,0.036\nLow,0,1,0.027167\nHigh,0,1,0.060067\n", () => {
     // Low reaches 815 nm, and High allows 1,081 to 1,802.
-    expect printed_for("{columns}\nOlivine,100,1,0.036\nLow,0,1,0.027167\nHigh,0,1,0.060067\n")
-      == five_questions
-    expect not saved_text("key.txt").contains("Also accept")
+    expect printed_for(quick) == five_questions
+    expect not saved.text("key.txt").contains("Also accept")
   })
 }
 
 test "several other answers are in the sheet's order" with scenarios {
-  with_tool(() => {
-    _ = printed_for("{columns}\nSpinel,0,1,0\nGarnet,100,1,0\nglass,0,1,0\nFluorite,0,1,0\n")
-    expect saved_text("key.txt").count("  Fluorite or glass or Spinel\n") == 5
+  with_table("{columns}\nSpinel,0,1,0\nGarnet,100,1,0\nglass,0,1,0\nFluorite,0,1,0\n", () => {
+    _ = printed_for(quick)
+    expect saved.text("key.txt").count("  Fluorite or glass or Spinel\n") == 5
   })
 }
 
 test "the map's legend gives the shares of its colors" with scenarios {
-  with_tool(() => {
-    save_graded_lesson(1)
-    map = saved_text("key.svg")
+  with_table(graded_rock, () => {
+    _ = printed_for(graded)
+    map = saved.text("key.svg")
     mapped = papers.mapped_minerals(map)
     for name in ["Olivine", "Garnet", "Augite", "Albite"] {
       share = 100.0 * F64(mapped.count((_, mineral) => mineral == name)) / F64(mapped.size)
@@ -312,61 +253,55 @@ test "the map's legend gives the shares of its colors" with scenarios {
 }
 
 test "a rock of specks gets its loop, an empty quiz and a warning" with scenarios {
-  with_tool(() => {
-    scenarios.write_file(
-      "rock.csv",
-      "name,proportion,order,birefringence,grain_mm\nA,1,1,0.01,0.05",
-    )
-    result = run_command("{small} -o out")
+  with_table("{columns},grain_mm\nA,1,1,0.01,0.05", () => {
+    result = run(small)
     expect result.exit_code == 0 and result.stdout.contains("0 questions in 0 frames")
     expect result.stderr.contains("too few grains are clear enough for 2 questions")
     expect read_file_bytes("out/loop/00011.ppm") is not none
-    expect saved_text("key.txt").contains("No grain was clear enough to ask about.")
-    expect not saved_text("quiz.txt").contains("Grain")
-    expect not saved_text("quiz.txt").contains("outlined grain")
+    expect saved.text("key.txt").contains("No grain was clear enough to ask about.")
+    expect not saved.text("quiz.txt").contains("Grain")
+    expect not saved.text("quiz.txt").contains("outlined grain")
   })
 }
 
 test "a quiz that's cut short has a warning, and papers for the questions that it has"
     with scenarios {
-  with_tool(() => {
-    scenarios.write_file("rock.csv", "name,proportion,order,birefringence,grain_mm\nA,1,1,0,4")
-    result = run_command("{small} -o out")
+  with_table("{columns},grain_mm\nA,1,1,0,4", () => {
+    result = run(small)
     expect result.exit_code == 0 and result.stdout.contains("The quiz has 1 question in")
     expect result.stderr.contains("too few grains are clear enough for 2 questions")
-    expect papers.answers(saved_text("key.txt")).size == 1
-    expect saved_text("quiz.txt").count(": ____") == 1
+    expect saved.answers().size == 1
+    expect saved.text("quiz.txt").count(": ____") == 1
   })
 }
 
 test "the seed and the thickness each change the picture" with scenarios {
-  with_tool(() => {
-    expect run_command("{small} -o a").exit_code == 0
-    expect run_command("{small} -o b {each("--seed -2", "--thickness 60")}").exit_code == 0
+  with_table(albite_rock, () => {
+    expect run(small, "a").exit_code == 0
+    expect run("{small} {each("--seed -2", "--thickness 60")}", "b").exit_code == 0
     expect read_file_bytes("a/loop/00000.ppm") != read_file_bytes("b/loop/00000.ppm")
   })
 }
 
 test "a missing or bad table is refused" with scenarios {
-  with_tool(() => {
+  with_table("name,proportion\n", () => {
     expect run_command("x -o out")
       == CommandResult { exit_code: 2, stderr: "rockslice: \"x\": no such file or folder\n" }
-    expect run_command("bad.csv -o out")
-      == CommandResult { exit_code: 2, stderr: "rockslice: bad.csv: the order column is missing\n" }
+    expect run("") == CommandResult {
+      exit_code: 2,
+      stderr: "rockslice: rock.csv: the order column is missing\n",
+    }
   })
 }
 
 test "a table with semicolons or tabs is refused, and told to use commas" with scenarios {
-  with_tool(() => {
-    scenarios.write_file(
-      "rock.csv",
-      each(
-        "name;proportion;order;birefringence\n",
-        "\"name\";\"proportion\";\"order\";\"birefringence\"\n\"Quartz\";60;1;0,009\n",
-        "\nname\tproportion\torder\tbirefringence\nQuartz\t60\t1\t0.009\n",
-      ),
-    )
-    expect run_command("{small} -o out") == CommandResult {
+  rows = each(
+    "name;proportion;order;birefringence\n",
+    "\"name\";\"proportion\";\"order\";\"birefringence\"\n\"Quartz\";60;1;0,009\n",
+    "\nname\tproportion\torder\tbirefringence\nQuartz\t60\t1\t0.009\n",
+  )
+  with_table(rows, () => {
+    expect run(small) == CommandResult {
       exit_code: 2,
       stderr: "rockslice: rock.csv: cells must be separated by commas, and numbers written with a point\n",
     }
@@ -374,17 +309,17 @@ test "a table with semicolons or tabs is refused, and told to use commas" with s
 }
 
 test "an option that's out of range is refused" with scenarios {
-  with_tool(() => {
+  with_table(albite_rock, () => {
     (name, value) =
       each(("--step", 7), ("--step", 0), ("--step", 45), ("--size", 199), ("--thickness", 0))
-    result = run_command("rock.csv -o out {name} {value}")
+    result = run("{name} {value}")
     expect result.exit_code == 2 and result.stderr.contains(name)
   })
 }
 
 test "a folder that has files is left alone" with scenarios {
-  with_tool(() => {
-    expect run_command("{small} -o .") == CommandResult {
+  with_table(albite_rock, () => {
+    expect run(small, ".") == CommandResult {
       exit_code: 2,
       stderr: "rockslice: . isn't empty, so choose a new folder\n",
     }
@@ -395,16 +330,16 @@ test "a folder that has files is left alone" with scenarios {
 
 test "a run that fails at any point says so, and leaves no key without its lesson" with scenarios {
   set_time_limit(120s)
-  with_tool(() => {
-    tiny = "rock.csv --size 200 --step 30 --questions 1 --pause 1"
-    expect run_command("{tiny} -o whole").exit_code == 0
+  with_table(albite_rock, () => {
+    tiny = "{quick} --questions 1"
+    expect run(tiny, "whole").exit_code == 0
     change = each(0..80)
     scenarios.main_host().edit_disk(disk => {
       expect disk.changes_tried <= 80  // So each of a run's changes has its turn to fail.
       disk.failing_changes = [change]
     })
 
-    result = run_command("{tiny} -o out")
+    result = run(tiny)
     if result.exit_code != 0 {
       expect result.exit_code == 3 and result.stdout == ""
       expect result.stderr.contains("the lesson is incomplete")
@@ -424,41 +359,41 @@ test "a run that fails at any point says so, and leaves no key without its lesso
 }
 
 test "a finished lesson keeps its frames through a power cut" with scenarios {
-  with_tool(() => {
-    expect run_command("{small} -o out").exit_code == 0
-    (loop_frames, quiz_frames) = (saved_files("out/loop"), saved_files("out/quiz"))
+  with_table(albite_rock, () => {
+    expect run(small).exit_code == 0
+    (loop_frames, quiz_frames) = (saved.files("out/loop"), saved.files("out/quiz"))
     scenarios.power_loss()
     expect read_file_bytes("out/key.txt") is not none
-    expect saved_files("out/loop").map(file => file.size) == loop_frames.map(file => file.size)
-    expect saved_files("out/quiz").map(file => file.size) == quiz_frames.map(file => file.size)
+    expect saved.files("out/loop").map(file => file.size) == loop_frames.map(file => file.size)
+    expect saved.files("out/quiz").map(file => file.size) == quiz_frames.map(file => file.size)
   })
 }
 
 test "of two runs into one folder, just one makes its lesson" with scenarios {
-  with_tool(() => {
-    first = start_command("{small} -o out")
-    second = start_command("{small} -o out --seed 2")
+  with_table(albite_rock, () => {
+    first = start_command("rock.csv {small} -o out")
+    second = start_command("rock.csv {small} -o out --seed 2")
     expect [first.wait_for_exit(1m), second.wait_for_exit(1m)].count(code => code == 0) == 1
   })
 }
 
 test "a full disk is reported" with scenarios {
-  with_tool(() => {
+  with_table(albite_rock, () => {
     scenarios.set_disk_fault(:full)
-    result = run_command("{small} -o out")
+    result = run(small)
     expect result.exit_code == 3 and result.stderr.contains("the lesson is incomplete")
   })
 }
 
 test "the help names the table's columns" with scenarios {
-  with_tool(() => {
+  with_table(albite_rock, () => {
     help = run_command("--help").stdout
     expect help.starts_with("usage") and help.contains("name, proportion, order and birefringence")
   })
 }
 
 test "the help gives --plain, its columns and its disk room" with scenarios {
-  with_tool(() => {
+  with_table(albite_rock, () => {
     expect run_command("--help").stdout.contains(each("\n  --plain ", "color_across", "830 MB"))
   })
 }
@@ -471,36 +406,35 @@ const colored_rock = """
   """
 
 test "--plain adds one turn in plain light, and says so after the loop" with scenarios {
-  with_tool(() => {
-    expect printed_for(colored_rock, "--size 200 --plain")
+  with_table(colored_rock, () => {
+    expect printed_for("{quick} --plain")
       .contains("The loop has 12 frames.\nThe plain loop has 12 frames.\nThe quiz has")
     scope = samples.scope_of(minerals.parse(colored_rock))
-    expect saved_frames("plain")
+    expect saved.frames("plain")
       == List.filled_by(12, number => scope.frame(30 * number, "", :plain))
-    expect saved_frames("loop") == List.filled_by(12, number => scope.frame(30 * number))
+    expect saved.frames("loop") == List.filled_by(12, number => scope.frame(30 * number))
   })
 }
 
 test "a bad color is refused with or without --plain, and nothing is saved" with scenarios {
-  with_tool(() => {
-    (rows, message) = each(
-      (
-        "Quartz,60,2,0.009,,\nBiotite,40,1,0.045,brown,#e8d8a0\n",
-        "color: must be written #rrggbb, on line 3",
-      ),
-      (
-        "Garnet,40,1,0,,#f0c8c0\nQuartz,60,2,0.009,,\n",
-        "line 2: Garnet has two different colors, so its birefringence must be above 0",
-      ),
-      (
-        "Quartz,60,2,0.009,,\nGarnet,40,1,0,#f0c8c0,\nHematite,0,1,0.28,#000000,\n",
-        "line 4: Hematite is opaque, so its birefringence must be 0",
-      ),
-    )
-    scenarios.write_file("rock.csv", "{columns},color,color_across\n{rows}")
-    expect run_command("{small} -o out {each("", "--plain")}")
+  (rows, message) = each(
+    (
+      "Quartz,60,2,0.009,,\nBiotite,40,1,0.045,brown,#e8d8a0\n",
+      "color: must be written #rrggbb, on line 3",
+    ),
+    (
+      "Garnet,40,1,0,,#f0c8c0\nQuartz,60,2,0.009,,\n",
+      "line 2: Garnet has two different colors, so its birefringence must be above 0",
+    ),
+    (
+      "Quartz,60,2,0.009,,\nGarnet,40,1,0,#f0c8c0,\nHematite,0,1,0.28,#000000,\n",
+      "line 4: Hematite is opaque, so its birefringence must be 0",
+    ),
+  )
+  with_table("{columns},color,color_across\n{rows}", () => {
+    expect run("{small} {each("", "--plain")}")
       == CommandResult { exit_code: 2, stderr: "rockslice: rock.csv: {message}\n" }
-    scenarios.main_host().edit_disk(disk => { expect disk.changes_tried == 0 })
+    expect_untouched_disk()
   })
 }
 
@@ -509,11 +443,10 @@ fn yellow_pixels(frame: Picture) -> List<Bool> {
 }
 
 test "--plain puts an outlined plain turn before each question's frames" with scenarios {
-  with_tool(() => {
-    printed = printed_for(colored_rock, "--size 200 --questions 3 --plain")
-    expect run_command("rock.csv -o crossed --size 200 --step 30 --pause 1 --questions 3").exit_code
-      == 0
-    (frames, plain_loop) = (saved_frames("quiz"), saved_frames("plain"))
+  with_table(colored_rock, () => {
+    printed = printed_for("{quick} --questions 3 --plain")
+    expect run("{quick} --questions 3", "crossed").exit_code == 0
+    (frames, plain_loop) = (saved.frames("quiz"), saved.frames("plain"))
     expect printed.contains("The quiz has 3 questions in {frames.size} frames.")
     for number, frame in frames {
       expect viewer.text_in(frame, :top_right) == "{30 * number % 360}°"
@@ -535,45 +468,45 @@ test "--plain puts an outlined plain turn before each question's frames" with sc
       start += turn.size
     }
 
-    expect crossed.map(frame => frame.ppm()) == saved_files("crossed/quiz")
+    expect crossed.map(frame => frame.ppm()) == saved.files("crossed/quiz")
   })
 }
 
 test "plain light tells garnet from magnetite, and without it both are accepted" with scenarios {
-  with_tool(() => {
-    rows = "{columns},color\nGarnet,20,1,0,#f0c8c0\nMagnetite,15,1,0,#000000\nQuartz,65,2,0.009,\n"
+  rows = "{columns},color\nGarnet,20,1,0,#f0c8c0\nMagnetite,15,1,0,#000000\nQuartz,65,2,0.009,\n"
+  with_table(rows, () => {
     if each(true, false) {
-      expect printed_for(rows, "--size 200 --questions 3 --plain") == """
+      expect printed_for("{quick} --questions 3 --plain") == """
         Grew 54 grains.
         The loop has 12 frames.
         The plain loop has 12 frames.
         The quiz has 3 questions in 51 frames.
 
         """
-      expect not saved_text("key.txt").contains("Also accept")
+      expect not saved.text("key.txt").contains("Also accept")
     } else {
-      expect printed_for(rows, "--size 200 --questions 3") == """
+      expect printed_for("{quick} --questions 3") == """
         Grew 54 grains.
         The loop has 12 frames.
         The quiz has 3 questions in 15 frames.
         More than one mineral fits 2 of the quiz's grains.
 
         """
-      expect saved_others() == ["", "Magnetite", "Garnet"]
+      expect saved.other_answers() == ["", "Magnetite", "Garnet"]
     }
   })
 }
 
 test "colors that are 32 apart are alike, and 33 apart in color_across aren't" with scenarios {
-  with_tool(() => {
-    rows = """
-      {columns},color,color_across
-      Garnet,50,1,0,,
-      Spinel,0,1,0,#DFDFDF,#dfdfdf
-      Quartz,50,2,0.009,,
-      Cordierite,0,2,0.009,,#deffff
-      """
-    expect printed_for(rows, "--size 200 --plain") == """
+  rows = """
+    {columns},color,color_across
+    Garnet,50,1,0,,
+    Spinel,0,1,0,#DFDFDF,#dfdfdf
+    Quartz,50,2,0.009,,
+    Cordierite,0,2,0.009,,#deffff
+    """
+  with_table(rows, () => {
+    expect printed_for("{quick} --plain") == """
       Grew 65 grains.
       The loop has 12 frames.
       The plain loop has 12 frames.
@@ -581,7 +514,7 @@ test "colors that are 32 apart are alike, and 33 apart in color_across aren't" w
       More than one mineral fits 2 of the quiz's grains.
 
       """
-    for answer in papers.answers(saved_text("key.txt")) {
+    for answer in saved.answers() {
       expect answer.others.join(",") == if answer.mineral == "Garnet" { "Spinel" } else { "" }
     }
   })
@@ -589,15 +522,15 @@ test "colors that are 32 apart are alike, and 33 apart in color_across aren't" w
 
 test "each color is compared with its own kind, and the retardation still has to fit"
     with scenarios {
-  with_tool(() => {
-    rows = """
-      {columns},color,color_across
-      Biotite,100,1,0.036,#6b4423,#e8d8a0
-      Near,0,1,0.0272,#8b2443,#c8f880
-      Far,0,1,0.036,#6b4444,#e8d8a0
-      Swapped,0,1,0.036,#e8d8a0,#6b4423
-      """
-    expect printed_for(rows, "--size 200 --plain") == """
+  rows = """
+    {columns},color,color_across
+    Biotite,100,1,0.036,#6b4423,#e8d8a0
+    Near,0,1,0.0272,#8b2443,#c8f880
+    Far,0,1,0.036,#6b4444,#e8d8a0
+    Swapped,0,1,0.036,#e8d8a0,#6b4423
+    """
+  with_table(rows, () => {
+    expect printed_for("{quick} --plain") == """
       Grew 52 grains.
       The loop has 12 frames.
       The plain loop has 12 frames.
@@ -605,43 +538,43 @@ test "each color is compared with its own kind, and the retardation still has to
       More than one mineral fits 1 of the quiz's grains.
 
       """
-    expect saved_others() == ["", "", "", "", "Near"]
+    expect saved.other_answers() == ["", "", "", "", "Near"]
   })
 }
 
 test "--plain gives the students a chart and a line about it, and keeps the map and shares"
     with scenarios {
-  with_tool(() => {
-    _ = printed_for(colored_rock, "--size 200 --plain")
-    expect papers.charted_colors(saved_text("colors.svg"))
+  with_table(colored_rock, () => {
+    _ = printed_for("{quick} --plain")
+    expect papers.charted_colors(saved.text("colors.svg"))
       == ["Hornblende #46744a #c5c67c", "Magnetite #000000 #000000", "Quartz #ffffff #ffffff"]
 
-    expect run_command("rock.csv -o crossed --size 200 --step 30 --pause 1").exit_code == 0
-    expect read_file_bytes("crossed/colors.svg") is none and saved_files("crossed/plain").is_empty()
+    expect run(quick, "crossed").exit_code == 0
+    expect read_file_bytes("crossed/colors.svg") is none and saved.files("crossed/plain").is_empty()
     for name in ["key.svg", "key.txt"] {
-      expect scenarios.read_file("crossed/{name}") == saved_text(name)
+      expect scenarios.read_file("crossed/{name}") == saved.text(name)
     }
 
     line =
       "\nIn plain light, with the upper filter out, the minerals have the colors in colors.svg.\n"
-    expect saved_text("quiz.txt").count(line) == 1
-    expect scenarios.read_file("crossed/quiz.txt") == saved_text("quiz.txt").replace(line, "")
+    expect saved.text("quiz.txt").count(line) == 1
+    expect scenarios.read_file("crossed/quiz.txt") == saved.text("quiz.txt").replace(line, "")
   })
 }
 
 test "with --plain too, a run that fails at any point leaves no key without its lesson"
     with scenarios {
   set_time_limit(120s)
-  with_tool(() => {
-    tiny = "rock.csv --size 200 --step 30 --questions 1 --pause 1 --plain"
-    expect run_command("{tiny} -o whole").exit_code == 0
+  with_table(albite_rock, () => {
+    tiny = "{quick} --questions 1 --plain"
+    expect run(tiny, "whole").exit_code == 0
     change = each(0..150)
     scenarios.main_host().edit_disk(disk => {
       expect disk.changes_tried <= 150  // So each of a run's changes has its turn to fail.
       disk.failing_changes = [change]
     })
 
-    result = run_command("{tiny} -o out")
+    result = run(tiny)
     if result.exit_code != 0 {
       expect result.exit_code == 3 and result.stdout == ""
       expect result.stderr.contains("the lesson is incomplete")
@@ -653,7 +586,7 @@ test "with --plain too, a run that fails at any point leaves no key without its 
       }
 
       for folder in ["loop", "plain", "quiz"] {
-        expect saved_files("out/{folder}") == saved_files("whole/{folder}")
+        expect saved.files("out/{folder}") == saved.files("whole/{folder}")
       }
     }
   })
@@ -668,15 +601,11 @@ const olivine_rock = """
   Calcite,0,3,0.172,
   """
 
-fn run_on_olivine_rock(options: Str, folder: Str = "out") -> CommandResult {
-  scenarios.write_file("rock.csv", olivine_rock)
-  run_command("rock.csv --out {folder} --size 300 --step 10 --pause 2 {options}")
-}
-
+const finer = "--size 300 --step 10 --pause 2"
 const one_ambiguous = "More than one mineral fits 1 of the quiz's grains.\n"
 
 test "--ask puts its mineral in the key, and the printed counts follow" with scenarios {
-  with_tool(() => {
+  with_table(olivine_rock, () => {
     (options, mineral, grains, counts) = each(
       (
         "--seed 5 --questions 2 --ask Olivine",
@@ -709,40 +638,39 @@ test "--ask puts its mineral in the key, and the printed counts follow" with sce
         "The plain loop has 36 frames.\nThe quiz has 2 questions in 96 frames.\n",
       ),
     )
-    expect run_on_olivine_rock(options) == CommandResult {
+    expect run("{finer} {options}") == CommandResult {
       exit_code: 0,
       stdout: "Grew {grains} grains.\nThe loop has 36 frames.\n{counts}",
     }
 
-    [answer] = papers.answers(saved_text("key.txt")).filter(given => given.mineral == mineral)
+    [answer] = saved.answers().filter(given => given.mineral == mineral)
       else panic("one question is about the mineral")
-    map = saved_text("key.svg")
+    map = saved.text("key.svg")
     expect papers.mapped_minerals(map).get(papers.badge(map, answer.number)) == answer.mineral
   })
 }
 
 test "--ask for a mineral with no grains warns by the table's name, and changes nothing"
     with scenarios {
-  with_tool(() => {
-    expect run_on_olivine_rock("--seed 5 --questions 2 --ask {each("Calcite", "CALCITE")}")
+  with_table(olivine_rock, () => {
+    expect run("{finer} --seed 5 --questions 2 --ask {each("Calcite", "CALCITE")}")
       == CommandResult {
         exit_code: 0,
         stdout: "Grew 54 grains.\nThe loop has 36 frames.\nThe quiz has 2 questions in 25 frames.\n{one_ambiguous}",
         stderr: "rockslice: the quiz doesn't ask about Calcite, which has no grain that's clear enough.\n",
       }
 
-    expect run_on_olivine_rock("--seed 5 --questions 2", "usual").stderr == ""
-    expect saved_files("out/quiz") == saved_files("usual/quiz")
+    expect run("{finer} --seed 5 --questions 2", "usual").stderr == ""
+    expect saved.files("out/quiz") == saved.files("usual/quiz")
     for name in ["key.txt", "key.svg", "quiz.txt"] {
-      expect scenarios.read_file("usual/{name}") == saved_text(name)
+      expect scenarios.read_file("usual/{name}") == saved.text(name)
     }
   })
 }
 
 test "an empty quiz gets the warning for --ask too" with scenarios {
-  with_tool(() => {
-    scenarios.write_file("rock.csv", "{columns},grain_mm\nChert,1,1,0.01,0.05")
-    result = run_command("{small} -o out --ask chert")
+  with_table("{columns},grain_mm\nChert,1,1,0.01,0.05", () => {
+    result = run("{small} --ask chert")
     expect result.exit_code == 0 and result.stdout.contains("0 questions in 0 frames")
     expect result.stderr.contains("too few grains")
       and result.stderr.contains("doesn't ask about Chert")
@@ -750,25 +678,23 @@ test "an empty quiz gets the warning for --ask too" with scenarios {
 }
 
 test "being under Also accept doesn't count as being asked about" with scenarios {
-  with_tool(() => {
-    rows = "{columns}\nGarnet,20,1,0\nMagnetite,15,1,0\nQuartz,65,2,0.009\n"
+  with_table(two_black_minerals, () => {
     (option, last, other) =
       each(("", "Garnet", "Magnetite"), ("--ask Magnetite", "Magnetite", "Garnet"))
-    _ = printed_for(rows, "--size 200 --questions 2 {option}")
-    expect papers.answers(saved_text("key.txt")).map(answer => answer.mineral) == ["Quartz", last]
-    expect saved_others() == ["", other]
+    _ = printed_for("{quick} --questions 2 {option}")
+    expect saved.answers().map(answer => answer.mineral) == ["Quartz", last]
+    expect saved.other_answers() == ["", other]
   })
 }
 
 test "with --ask, the last pause outlines the new grain, at the key's angle" with scenarios {
-  with_tool(() => {
-    rows = "{columns}\nGarnet,20,1,0\nMagnetite,15,1,0\nQuartz,65,2,0.009\n"
-    _ = printed_for(rows, "--size 200 --questions 2 --ask Magnetite {each("", "--plain")}")
-    (answer, map) = (papers.answers(saved_text("key.txt"))[1], saved_text("key.svg"))
+  with_table(two_black_minerals, () => {
+    _ = printed_for("{quick} --questions 2 --ask Magnetite {each("", "--plain")}")
+    (answer, map) = (saved.answers()[1], saved.text("key.svg"))
     badge = papers.badge(map, 2)
     expect papers.mapped_minerals(map).get(badge) == "Magnetite"
 
-    frames = saved_frames("quiz")
+    frames = saved.frames("quiz")
     pause = frames[frames.size - 1]
     expect viewer.text_in(pause, :top_right) == "{answer.pause}°"
     inside = viewer.outlined_with(pause, viewer.turned(200, badge, answer.pause)) else []
@@ -777,45 +703,36 @@ test "with --ask, the last pause outlines the new grain, at the key's angle" wit
 }
 
 test "--ask for a mineral that isn't in the table is refused, and nothing is saved" with scenarios {
-  with_tool(() => {
+  with_table(olivine_rock, () => {
     name = each("Zircon", "")
-    expect run_on_olivine_rock("--seed 5 --questions 2 --ask={name}")
+    expect run("{finer} --seed 5 --questions 2 --ask={name}")
       == CommandResult { exit_code: 2, stderr: "rockslice: --ask: \"{name}\" isn't in rock.csv\n" }
-    scenarios.main_host().edit_disk(disk => { expect disk.changes_tried == 0 })
+    expect_untouched_disk()
   })
 }
 
 test "the help gives --ask, and doesn't offer to repeat it" with scenarios {
-  with_tool(() => {
+  with_table(albite_rock, () => {
     result = run_command(each("--help", "-h"))
     expect result.exit_code == 0 and result.stdout.contains("\n  --ask NAME ")
     expect result.stdout.contains("or warn if it can't\n") and not result.stdout.contains("repeat")
   })
 }
 
-const coarse_rock = """
-  {columns},twins,shape,grain_mm
-  Orthoclase,40,1,0.007,simple,blocky,1.5
-  Quartz,35,2,0.009,none,irregular,1.5
-  Microcline,25,3,0.007,striped,blocky,1.5
-  """
-
 fn saved_retardations(mineral: Str) -> List<Int> {
-  papers.answers(saved_text("key.txt"))
-    .filter(answer => answer.mineral == mineral)
-    .map(answer => answer.retardation)
+  saved.answers().filter(answer => answer.mineral == mineral).map(answer => answer.retardation)
 }
 
 test "a striped grain that looks like two halves gives way to one that shows stripes"
     with scenarios {
-  with_tool(() => {
-    _ = printed_for(coarse_rock, "--seed 111 --questions 3")
+  with_table(coarse_rock, () => {
+    _ = printed_for("--step 30 --pause 1 --seed 111 --questions 3")
     expect saved_retardations("Microcline") == [191]
   })
 }
 
 test "if the only striped grain looks like two halves, even --ask passes over it" with scenarios {
-  with_tool(() => {
+  with_table(coarse_rock, () => {
     (option, warning) = each(
       ("", ""),
       (
@@ -823,28 +740,26 @@ test "if the only striped grain looks like two halves, even --ask passes over it
         "rockslice: the quiz doesn't ask about Microcline, which has no grain that's clear enough.\n",
       ),
     )
-    scenarios.write_file("rock.csv", coarse_rock)
-    expect run_command("rock.csv -o out --seed 48 --step 30 --pause 1 --questions 3 {option}")
-      == CommandResult {
-        exit_code: 0,
-        stdout: "Grew 7 grains.\nThe loop has 12 frames.\nThe quiz has 3 questions in 14 frames.\n",
-        stderr: warning,
-      }
+    expect run("--seed 48 --step 30 --pause 1 --questions 3 {option}") == CommandResult {
+      exit_code: 0,
+      stdout: "Grew 7 grains.\nThe loop has 12 frames.\nThe quiz has 3 questions in 14 frames.\n",
+      stderr: warning,
+    }
 
     expect saved_retardations("Microcline").is_empty()
   })
 }
 
 test "two minerals that are the same pale gray are each accepted for the other" with scenarios {
-  with_tool(() => {
-    expect printed_for("{columns}\nCalcite,60,2,0.172\nRutile,40,1,0.287\n") == """
+  with_table("{columns}\nCalcite,60,2,0.172\nRutile,40,1,0.287\n", () => {
+    expect printed_for(quick) == """
       Grew 59 grains.
       The loop has 12 frames.
       The quiz has 5 questions in 21 frames.
       More than one mineral fits 5 of the quiz's grains.
 
       """
-    for answer in papers.answers(saved_text("key.txt")) {
+    for answer in saved.answers() {
       expect answer.others.join(",")
         == if answer.mineral == "Rutile" { "Calcite" } else { "Rutile" }
     }
@@ -852,45 +767,45 @@ test "two minerals that are the same pale gray are each accepted for the other" 
 }
 
 test "a pale grain's twins still count, and a highest of just 3,300 nm isn't pale" with scenarios {
-  with_tool(() => {
-    rows = """
-      {columns},twins
-      Rutile,50,1,0.287,none
-      Calcite,50,1,0.172,simple
-      At,0,1,0.11,none
-      Over,0,1,0.110034,simple
-      """
-    expect printed_for(rows) == """
+  rows = """
+    {columns},twins
+    Rutile,50,1,0.287,none
+    Calcite,50,1,0.172,simple
+    At,0,1,0.11,none
+    Over,0,1,0.110034,simple
+    """
+  with_table(rows, () => {
+    expect printed_for(quick) == """
       Grew 54 grains.
       The loop has 12 frames.
       The quiz has 5 questions in 21 frames.
       More than one mineral fits 3 of the quiz's grains.
 
       """
-    for answer in papers.answers(saved_text("key.txt")) {
+    for answer in saved.answers() {
       expect answer.others.join(",") == if answer.mineral == "Calcite" { "Over" } else { "" }
     }
   })
 }
 
 test "two minerals that both look black are each accepted for the other" with scenarios {
-  with_tool(() => {
-    rows = "{columns},twins\nGarnet,50,1,0,none\nLeucite,50,1,0.001,{each("none", "striped")}\n"
-    _ = printed_for(rows, "--size 200 --thickness 5 --questions 2")
-    expect saved_others().sorted() == ["Garnet", "Leucite"]
+  rows = "{columns},twins\nGarnet,50,1,0,none\nLeucite,50,1,0.001,{each("none", "striped")}\n"
+  with_table(rows, () => {
+    _ = printed_for("{quick} --thickness 5 --questions 2")
+    expect saved.other_answers().sorted() == ["Garnet", "Leucite"]
   })
 }
 
 test "a black grain's colors still count, and a 60% limit of 11 nm isn't black" with scenarios {
-  with_tool(() => {
-    rows = """
-      {columns},twins,color
-      Garnet,50,1,0,none,#f0c8c0
-      Spinel,50,1,0,none,#46744a
-      Faint,0,1,0.0006,striped,#f0c8c0
-      Dim,0,1,0.000634,none,#46744a
-      """
-    expect printed_for(rows, "--size 200 --plain") == """
+  rows = """
+    {columns},twins,color
+    Garnet,50,1,0,none,#f0c8c0
+    Spinel,50,1,0,none,#46744a
+    Faint,0,1,0.0006,striped,#f0c8c0
+    Dim,0,1,0.000634,none,#46744a
+    """
+  with_table(rows, () => {
+    expect printed_for("{quick} --plain") == """
       Grew 54 grains.
       The loop has 12 frames.
       The plain loop has 12 frames.
@@ -898,7 +813,7 @@ test "a black grain's colors still count, and a 60% limit of 11 nm isn't black" 
       More than one mineral fits 3 of the quiz's grains.
 
       """
-    for answer in papers.answers(saved_text("key.txt")) {
+    for answer in saved.answers() {
       expect answer.others.join(",") == if answer.mineral == "Garnet" { "Faint" } else { "" }
     }
   })
@@ -906,41 +821,37 @@ test "a black grain's colors still count, and a 60% limit of 11 nm isn't black" 
 
 test "--ask takes the largest muscovite, though it's only just wide enough" with scenarios {
   set_time_limit(120s)
-  with_tool(() => {
+  with_table(samples.granite_table, () => {
     (seed, step, grains, frames, retardation, pause) = each(
       (217, 5, 146, 151, 1117, 30),
       (217, 15, 146, 45, 1117, 300),
       (228, 5, 163, 136, 1107, 315),
       (228, 15, 163, 46, 1107, 315),
     )
-    scenarios.write_file("rock.csv", samples.granite_table)
-    expect run_command("rock.csv -o out --seed {seed} --step {step} --pause 1 --ask Muscovite")
-      == CommandResult {
-        exit_code: 0,
-        stdout: "Grew {grains} grains.\nThe loop has {360 / step} frames.\nThe quiz has 5 questions in {frames} frames.\n",
-      }
+    expect run("--seed {seed} --step {step} --pause 1 --ask Muscovite") == CommandResult {
+      exit_code: 0,
+      stdout: "Grew {grains} grains.\nThe loop has {360 / step} frames.\nThe quiz has 5 questions in {frames} frames.\n",
+    }
 
-    last = papers.answers(saved_text("key.txt"))[4]
+    last = saved.answers()[4]
     expect last.mineral == "Muscovite" and last.retardation == retardation and last.pause == pause
   })
 }
 
 test "when a question's outline also rings lit crystals, the sheet says which grain to name"
     with scenarios {
-  with_tool(() => {
-    rows = "{columns},shape,grain_mm\nOlivine,15,1,0.036,blocky,0.6\nGlass,85,2,0,irregular,4\n"
-    _ = printed_for(rows, "--questions 1")
-    expect papers.answers(saved_text("key.txt"))[0].mineral == "Glass"
-    expect saved_text("quiz.txt")
+  rows = "{columns},shape,grain_mm\nOlivine,15,1,0.036,blocky,0.6\nGlass,85,2,0,irregular,4\n"
+  with_table(rows, () => {
+    _ = printed_for("--step 30 --pause 1 --questions 1")
+    expect saved.answers()[0].mineral == "Glass"
+    expect saved.text("quiz.txt")
       .contains("Name the grain that surrounds them, even if it's black.")
   })
 }
 
 test "a second --ask is refused" with scenarios {
-  with_tool(() => {
-    scenarios.write_file("rock.csv", samples.granite_table)
-    options = "--size 200 --step 30 --pause 1 --seed 3 --ask Hornblende --ask Quartz"
-    expect run_command("rock.csv -o out {options}")
+  with_table(samples.granite_table, () => {
+    expect run("{quick} --seed 3 --ask Hornblende --ask Quartz")
       == CommandResult { exit_code: 2, stderr: "rockslice: --ask can be given only once\n" }
   })
 }
@@ -952,25 +863,26 @@ type Asks = List<(AskedName, Bool)> where 2 <= it.size <= 4
 
 test "more than one --ask saves nothing, whatever their names and places" (asks: Asks)
     with scenarios {
-  with_tool(() => {
+  with_table(albite_rock, () => {
     words = asks.map(((name, is_joined)) => {
       "--ask{if is_joined { "=" } else { " " }}{["Garnet", "garnet", "Albite", "Zircon"][name]}"
     })
 
     split = each(0, 1, words.size)
-    expect run_command("{words[..split].join(" ")} {small} -o out {words[split..].join(" ")}")
+    (before, after) = (words[..split].join(" "), words[split..].join(" "))
+    expect run_command("{before} rock.csv {small} -o out {after}")
       == CommandResult { exit_code: 2, stderr: "rockslice: --ask can be given only once\n" }
-    scenarios.main_host().edit_disk(disk => { expect disk.changes_tried == 0 })
+    expect_untouched_disk()
   })
 }
 
 test "of any other option that's repeated, the last counts" with scenarios {
-  with_tool(() => {
+  with_table(albite_rock, () => {
     earlier =
       "-o other --seed 9 --thickness 60 --size 300 --step 15 --questions 4 --pause 1 --plain"
-    later = "{small} --seed 2 --thickness 20 --plain --ask Garnet"
+    later = "rock.csv {small} --seed 2 --thickness 20 --plain --ask Garnet"
     repeated = run_command("{earlier} {later} -o out")
     expect repeated.exit_code == 0 and repeated == run_command("{later} -o once")
-    expect saved_files("out/quiz") == saved_files("once/quiz")
+    expect saved.files("out/quiz") == saved.files("once/quiz")
   })
 }

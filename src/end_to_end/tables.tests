@@ -1,0 +1,24 @@
+// The tables that the tests in more than one file give to the command.
+
+pub const columns = "name,proportion,order,birefringence"
+
+pub const albite_rock = """
+  {columns},twins
+  Garnet,25,1,0,none
+  Albite,75,2,0.009,striped
+  """
+
+pub const two_black_minerals = """
+  {columns}
+  Garnet,20,1,0
+  Magnetite,15,1,0
+  Quartz,65,2,0.009
+  """
+
+// Its grains are so large that a striped one may show just two bands.
+pub const coarse_rock = """
+  {columns},twins,shape,grain_mm
+  Orthoclase,40,1,0.007,simple,blocky,1.5
+  Quartz,35,2,0.009,none,irregular,1.5
+  Microcline,25,3,0.007,striped,blocky,1.5
+  """
