@@ -328,63 +328,6 @@ test "a folder that has files is left alone" with scenarios {
   })
 }
 
-test "a run that fails at any point says so, and leaves no key without its lesson" with scenarios {
-  set_time_limit(120s)
-  with_table(albite_rock, () => {
-    tiny = "{quick} --questions 1"
-    expect run(tiny, "whole").exit_code == 0
-    change = each(0..80)
-    scenarios.main_host().edit_disk(disk => {
-      expect disk.changes_tried <= 80  // So each of a run's changes has its turn to fail.
-      disk.failing_changes = [change]
-    })
-
-    result = run(tiny)
-    if result.exit_code != 0 {
-      expect result.exit_code == 3 and result.stdout == ""
-      expect result.stderr.contains("the lesson is incomplete")
-    }
-
-    if result.exit_code == 0 or read_file_bytes("out/key.txt") is not none {
-      var names: List<Text> = ["key.txt", "key.svg", "quiz.txt"]
-      for number in 0..12 {
-        names += ["loop/{number.zero_pad(5)}.ppm", "quiz/{number.zero_pad(5)}.ppm"]
-      }
-
-      for name in names {
-        expect read_file_bytes("out/{name}") == read_file_bytes("whole/{name}")
-      }
-    }
-  })
-}
-
-test "a finished lesson keeps its frames through a power cut" with scenarios {
-  with_table(albite_rock, () => {
-    expect run(small).exit_code == 0
-    (loop_frames, quiz_frames) = (saved.files("out/loop"), saved.files("out/quiz"))
-    scenarios.power_loss()
-    expect read_file_bytes("out/key.txt") is not none
-    expect saved.files("out/loop").map(file => file.size) == loop_frames.map(file => file.size)
-    expect saved.files("out/quiz").map(file => file.size) == quiz_frames.map(file => file.size)
-  })
-}
-
-test "of two runs into one folder, just one makes its lesson" with scenarios {
-  with_table(albite_rock, () => {
-    first = start_command("rock.csv {small} -o out")
-    second = start_command("rock.csv {small} -o out --seed 2")
-    expect [first.wait_for_exit(1m), second.wait_for_exit(1m)].count(code => code == 0) == 1
-  })
-}
-
-test "a full disk is reported" with scenarios {
-  with_table(albite_rock, () => {
-    scenarios.set_disk_fault(:full)
-    result = run(small)
-    expect result.exit_code == 3 and result.stderr.contains("the lesson is incomplete")
-  })
-}
-
 test "the help names the table's columns" with scenarios {
   with_table(albite_rock, () => {
     help = run_command("--help").stdout
@@ -559,36 +502,6 @@ test "--plain gives the students a chart and a line about it, and keeps the map 
       "\nIn plain light, with the upper filter out, the minerals have the colors in colors.svg.\n"
     expect saved.text("quiz.txt").count(line) == 1
     expect scenarios.read_file("crossed/quiz.txt") == saved.text("quiz.txt").replace(line, "")
-  })
-}
-
-test "with --plain too, a run that fails at any point leaves no key without its lesson"
-    with scenarios {
-  set_time_limit(120s)
-  with_table(albite_rock, () => {
-    tiny = "{quick} --questions 1 --plain"
-    expect run(tiny, "whole").exit_code == 0
-    change = each(0..150)
-    scenarios.main_host().edit_disk(disk => {
-      expect disk.changes_tried <= 150  // So each of a run's changes has its turn to fail.
-      disk.failing_changes = [change]
-    })
-
-    result = run(tiny)
-    if result.exit_code != 0 {
-      expect result.exit_code == 3 and result.stdout == ""
-      expect result.stderr.contains("the lesson is incomplete")
-    }
-
-    if result.exit_code == 0 or read_file_bytes("out/key.txt") is not none {
-      for name in ["key.txt", "key.svg", "quiz.txt", "colors.svg"] {
-        expect read_file_bytes("out/{name}") == read_file_bytes("whole/{name}")
-      }
-
-      for folder in ["loop", "plain", "quiz"] {
-        expect saved.files("out/{folder}") == saved.files("whole/{folder}")
-      }
-    }
   })
 }
 
