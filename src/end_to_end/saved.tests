@@ -11,6 +11,10 @@ pub fn answers() -> List<Answer> { papers.answers(text("key.txt")) }
 // Returns what the key gives under "Also accept" for each question.
 pub fn other_answers() -> List<Text> { answers().map(answer => answer.others.join(" or ")) }
 
+pub fn retardations(mineral: Str) -> List<Int> {
+  answers().filter(answer => answer.mineral == mineral).map(answer => answer.retardation)
+}
+
 // Returns the numbered files that are at this path, which may be in any lesson.
 pub fn files(path: Str) -> List<List<u8>> {
   var found = List<List<u8>>()

@@ -22,3 +22,12 @@ pub const coarse_rock = """
   Quartz,35,2,0.009,none,irregular,1.5
   Microcline,25,3,0.007,striped,blocky,1.5
   """
+
+pub const olivine_rock = """
+  {columns},color
+  Garnet,15,1,0,#f0c8c0
+  Magnetite,10,1,0,#000000
+  Olivine,25,2,0.036,
+  Quartz,50,3,0.009,
+  Calcite,0,3,0.172,
+  """
