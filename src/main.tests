@@ -1,14 +1,37 @@
-// These tests run the real main on a simulated machine.
+// Runs the real main, and checks that a lesson's frames and papers agree. The tests of particular
+// options, of refusals and of a failing disk are in end_to_end/.
 import colors
-import server/scenarios { CommandResult, read_file_bytes, run_command, start_command }
+import server/scenarios { read_file_bytes }
 import ./end_to_end/saved
-import ./end_to_end/tables { albite_rock, coarse_rock, columns, olivine_rock, two_black_minerals }
-import ./end_to_end/tool { expect_untouched_disk, printed_for, quick, run, small, with_table }
-import ./dial
+import ./end_to_end/tables { albite_rock, coarse_rock, columns }
+import ./end_to_end/tool { printed_for, run, small, with_table }
 import ./papers
-import ./picture { Picture, Rgb }
+import ./picture { Rgb }
 import ./samples
 import ./viewer
+
+const graded_rock = """
+  {columns},twins,grain_mm
+  Olivine,30,2,0.035,none,0.6
+  Garnet,20,1,0,none,0.6
+  Augite,25,3,0.02,simple,0.7
+  Albite,25,3,0.009,striped,0.7
+  """
+
+const graded = "--size 200 --step 30 --questions 6 --pause 2 --thickness 45"
+
+// Returns how the light of these colors is divided among red, green and blue.
+fn hue_of(shown: [Rgb]) -> [F64; 3] {
+  var light = [0.0; 3]
+  for color in shown {
+    for channel, byte in [color.red, color.green, color.blue] {
+      light[channel] += colors.srgb_to_linear(F64(byte) / 255.0)
+    }
+  }
+
+  whole = light[0] + light[1] + light[2]
+  [light[0] / whole, light[1] / whole, light[2] / whole]
+}
 
 test "the loop is one whole turn" with scenarios {
   with_table(albite_rock, () => {
@@ -33,16 +56,6 @@ test "the quiz pauses by repeating a frame" with scenarios {
   })
 }
 
-const graded_rock = """
-  {columns},twins,grain_mm
-  Olivine,30,2,0.035,none,0.6
-  Garnet,20,1,0,none,0.6
-  Augite,25,3,0.02,simple,0.7
-  Albite,25,3,0.009,striped,0.7
-  """
-
-const graded = "--size 200 --step 30 --questions 6 --pause 2 --thickness 45"
-
 test "the frames' numbers and angles are the key's" with scenarios {
   with_table(graded_rock, () => {
     _ = printed_for("{graded} --seed {each(1, 2)}")
@@ -65,19 +78,6 @@ test "the frames' numbers and angles are the key's" with scenarios {
         .map(frame => "{viewer.text_in(frame, :top_left)} at {viewer.text_in(frame, :top_right)}")
       == expected
   })
-}
-
-// Returns how the light of these colors is divided among red, green and blue.
-fn hue_of(shown: [Rgb]) -> [F64; 3] {
-  var light = [0.0; 3]
-  for color in shown {
-    for channel, byte in [color.red, color.green, color.blue] {
-      light[channel] += colors.srgb_to_linear(F64(byte) / 255.0)
-    }
-  }
-
-  whole = light[0] + light[1] + light[2]
-  [light[0] / whole, light[1] / whole, light[2] / whole]
 }
 
 test "each pause outlines the grain that has its number on the map, and the key describes it"
@@ -122,6 +122,18 @@ test "each pause outlines the grain that has its number on the map, and the key 
   })
 }
 
+test "the map's legend gives the shares of its colors" with scenarios {
+  with_table(graded_rock, () => {
+    _ = printed_for(graded)
+    map = saved.text("key.svg")
+    mapped = papers.mapped_minerals(map)
+    for name in ["Olivine", "Garnet", "Augite", "Albite"] {
+      share = 100.0 * F64(mapped.count((_, mineral) => mineral == name)) / F64(mapped.size)
+      expect map.contains(">{name}: {share.to_fixed(1)}%</text>")
+    }
+  })
+}
+
 test "the students' sheet is for the thickness and the questions that were saved" with scenarios {
   with_table(graded_rock, () => {
     _ = printed_for(graded)
@@ -136,27 +148,22 @@ test "the students' sheet is for the thickness and the questions that were saved
   })
 }
 
-test "the map's legend gives the shares of its colors" with scenarios {
-  with_table(graded_rock, () => {
-    _ = printed_for(graded)
-    map = saved.text("key.svg")
-    mapped = papers.mapped_minerals(map)
-    for name in ["Olivine", "Garnet", "Augite", "Albite"] {
-      share = 100.0 * F64(mapped.count((_, mineral) => mineral == name)) / F64(mapped.size)
-      expect map.contains(">{name}: {share.to_fixed(1)}%</text>")
-    }
+test "when a question's outline also rings lit crystals, the sheet says which grain to name"
+    with scenarios {
+  rows = "{columns},shape,grain_mm\nOlivine,15,1,0.036,blocky,0.6\nGlass,85,2,0,irregular,4\n"
+  with_table(rows, () => {
+    _ = printed_for("--step 30 --pause 1 --questions 1")
+    expect saved.answers()[0].mineral == "Glass"
+    expect saved.text("quiz.txt")
+      .contains("Name the grain that surrounds them, even if it's black.")
   })
 }
 
-test "a rock of specks gets its loop, an empty quiz and a warning" with scenarios {
-  with_table("{columns},grain_mm\nA,1,1,0.01,0.05", () => {
-    result = run(small)
-    expect result.exit_code == 0 and result.stdout.contains("0 questions in 0 frames")
-    expect result.stderr.contains("too few grains are clear enough for 2 questions")
-    expect read_file_bytes("out/loop/00011.ppm") is not none
-    expect saved.text("key.txt").contains("No grain was clear enough to ask about.")
-    expect not saved.text("quiz.txt").contains("Grain")
-    expect not saved.text("quiz.txt").contains("outlined grain")
+test "a striped grain that looks like two halves gives way to one that shows stripes"
+    with scenarios {
+  with_table(coarse_rock, () => {
+    _ = printed_for("--step 30 --pause 1 --seed 111 --questions 3")
+    expect saved.retardations("Microcline") == [191]
   })
 }
 
@@ -171,93 +178,14 @@ test "a quiz that's cut short has a warning, and papers for the questions that i
   })
 }
 
-const colored_rock = """
-  {columns},twins,color,color_across
-  Magnetite,20,1,0,,#000000,
-  Hornblende,40,2,0.023,simple,#46744a,#c5c67c
-  Quartz,40,3,0.009,,,
-  """
-
-test "--plain adds one turn in plain light, and says so after the loop" with scenarios {
-  with_table(colored_rock, () => {
-    expect printed_for("{quick} --plain")
-      .contains("The loop has 12 frames.\nThe plain loop has 12 frames.\nThe quiz has")
-    scope = samples.scope_of(minerals.parse(colored_rock))
-    expect saved.frames("plain")
-      == List.filled_by(12, number => scope.frame(30 * number, "", :plain))
-    expect saved.frames("loop") == List.filled_by(12, number => scope.frame(30 * number))
-  })
-}
-
-fn yellow_pixels(frame: Picture) -> List<Bool> {
-  frame.pixels.map(color => color == dial.highlight)
-}
-
-test "--plain puts an outlined plain turn before each question's frames" with scenarios {
-  with_table(colored_rock, () => {
-    printed = printed_for("{quick} --questions 3 --plain")
-    expect run("{quick} --questions 3", "crossed").exit_code == 0
-    (frames, plain_loop) = (saved.frames("quiz"), saved.frames("plain"))
-    expect printed.contains("The quiz has 3 questions in {frames.size} frames.")
-    for number, frame in frames {
-      expect viewer.text_in(frame, :top_right) == "{30 * number % 360}°"
-    }
-
-    var crossed = List<Picture>(), start = 0
-    for index, turn in frames.chunks_by(frame => viewer.text_in(frame, :top_left)) {
-      expect viewer.text_in(turn[0], :top_left) == "Grain {index + 1}"
-      expect yellow_pixels(turn[0]) == yellow_pixels(turn[12])
-
-      // Only the caption and a thin outline differ from the plain loop, so nothing is dimmed.
-      for number, frame in turn[..12] {
-        unmarked = plain_loop[(start + number) % 12]
-        changed = List.filled_by(200 * 200, pixel => frame.pixels[pixel] != unmarked.pixels[pixel])
-        expect 200 < changed.count(is_changed => is_changed) < 2000
-      }
-
-      crossed.extend(turn[12..])
-      start += turn.size
-    }
-
-    expect crossed.map(frame => frame.ppm()) == saved.files("crossed/quiz")
-  })
-}
-
-test "--plain gives the students a chart and a line about it, and keeps the map and shares"
-    with scenarios {
-  with_table(colored_rock, () => {
-    _ = printed_for("{quick} --plain")
-    expect papers.charted_colors(saved.text("colors.svg"))
-      == ["Hornblende #46744a #c5c67c", "Magnetite #000000 #000000", "Quartz #ffffff #ffffff"]
-
-    expect run(quick, "crossed").exit_code == 0
-    expect read_file_bytes("crossed/colors.svg") is none and saved.files("crossed/plain").is_empty()
-    for name in ["key.svg", "key.txt"] {
-      expect scenarios.read_file("crossed/{name}") == saved.text(name)
-    }
-
-    line =
-      "\nIn plain light, with the upper filter out, the minerals have the colors in colors.svg.\n"
-    expect saved.text("quiz.txt").count(line) == 1
-    expect scenarios.read_file("crossed/quiz.txt") == saved.text("quiz.txt").replace(line, "")
-  })
-}
-
-test "a striped grain that looks like two halves gives way to one that shows stripes"
-    with scenarios {
-  with_table(coarse_rock, () => {
-    _ = printed_for("--step 30 --pause 1 --seed 111 --questions 3")
-    expect saved.retardations("Microcline") == [191]
-  })
-}
-
-test "when a question's outline also rings lit crystals, the sheet says which grain to name"
-    with scenarios {
-  rows = "{columns},shape,grain_mm\nOlivine,15,1,0.036,blocky,0.6\nGlass,85,2,0,irregular,4\n"
-  with_table(rows, () => {
-    _ = printed_for("--step 30 --pause 1 --questions 1")
-    expect saved.answers()[0].mineral == "Glass"
-    expect saved.text("quiz.txt")
-      .contains("Name the grain that surrounds them, even if it's black.")
+test "a rock of specks gets its loop, an empty quiz and a warning" with scenarios {
+  with_table("{columns},grain_mm\nA,1,1,0.01,0.05", () => {
+    result = run(small)
+    expect result.exit_code == 0 and result.stdout.contains("0 questions in 0 frames")
+    expect result.stderr.contains("too few grains are clear enough for 2 questions")
+    expect read_file_bytes("out/loop/00011.ppm") is not none
+    expect saved.text("key.txt").contains("No grain was clear enough to ask about.")
+    expect not saved.text("quiz.txt").contains("Grain")
+    expect not saved.text("quiz.txt").contains("outlined grain")
   })
 }
