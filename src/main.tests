@@ -1,10 +1,10 @@
 // Runs the real main, and checks that a lesson's frames and papers agree. The tests of particular
 // options, of refusals and of a failing disk are in end_to_end/.
 import colors
-import server/scenarios { read_file_bytes }
+import server/scenarios { CommandResult, read_file_bytes }
 import ./end_to_end/saved
 import ./end_to_end/tables { albite_rock, coarse_rock, columns }
-import ./end_to_end/tool { printed_for, run, small, with_table }
+import ./end_to_end/tool { printed_for, quick, run, small, with_table }
 import ./papers
 import ./picture { Rgb }
 import ./samples
@@ -175,6 +175,16 @@ test "a quiz that's cut short has a warning, and papers for the questions that i
     expect result.stderr.contains("too few grains are clear enough for 2 questions")
     expect saved.answers().size == 1
     expect saved.text("quiz.txt").count(": ____") == 1
+  })
+}
+
+test "a single grain and a single question are reported in the singular" with scenarios {
+  with_table("{columns},grain_mm\nGlass,100,1,0,4\n", () => {
+    expect run(quick) == CommandResult {
+      exit_code: 0,
+      stdout: "Grew 1 grain.\nThe loop has 12 frames.\nThe quiz has 1 question in 5 frames.\n",
+      stderr: "rockslice: too few grains are clear enough for 5 questions. Try another --seed or grain_mm.\n",
+    }
   })
 }
 

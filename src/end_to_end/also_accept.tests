@@ -147,9 +147,15 @@ test "a pale grain's twins still count, and a highest of just 3,300 nm isn't pal
 }
 
 test "two minerals that both look black are each accepted for the other" with scenarios {
-  rows = "{columns},twins\nGarnet,50,1,0,none\nLeucite,50,1,0.001,{each("none", "striped")}\n"
-  with_table(rows, () => {
-    _ = printed_for("{quick} --thickness 5 --questions 2")
+  (twins, frames) = each(("none", 10), ("striped", 11))
+  with_table("{columns},twins\nGarnet,50,1,0,none\nLeucite,50,1,0.001,{twins}\n", () => {
+    expect printed_for("{quick} --thickness 5 --questions 2") == """
+      Grew 54 grains.
+      The loop has 12 frames.
+      The quiz has 2 questions in {frames} frames.
+      More than one mineral fits 2 of the quiz's grains.
+
+      """
     expect saved.other_answers().sorted() == ["Garnet", "Leucite"]
   })
 }

@@ -138,10 +138,17 @@ test "if the only striped grain looks like two halves, even --ask passes over it
 }
 
 test "an empty quiz gets the warning for --ask too" with scenarios {
-  with_table("{columns},grain_mm\nChert,1,1,0.01,0.05", () => {
-    result = run("{small} --ask chert")
-    expect result.exit_code == 0 and result.stdout.contains("0 questions in 0 frames")
-    expect result.stderr.contains("too few grains")
-      and result.stderr.contains("doesn't ask about Chert")
+  (row, options, wanted) =
+    each(("Chert,1,1,0.01,0.05", small, 2), ("Chert,100,1,0.009,0.05\n", quick, 5))
+  with_table("{columns},grain_mm\n{row}", () => {
+    expect run("{options} --ask chert") == CommandResult {
+      exit_code: 0,
+      stdout: "Grew 4,956 grains.\nThe loop has 12 frames.\nThe quiz has 0 questions in 0 frames.\n",
+      stderr: """
+        rockslice: too few grains are clear enough for {wanted} questions. Try another --seed or grain_mm.
+        rockslice: the quiz doesn't ask about Chert, which has no grain that's clear enough.
+
+        """,
+    }
   })
 }

@@ -1,8 +1,8 @@
-// The help, and options that are accepted.
-import server/scenarios { read_file_bytes, run_command }
+// The help, and the ways of giving options and tables that are accepted.
+import server/scenarios { CommandResult, read_file_bytes, run_command }
 import ./saved
-import ./tables { albite_rock }
-import ./tool { run, small, with_table }
+import ./tables { albite_rock, two_black_minerals }
+import ./tool { printed_for, quick, run, small, with_table }
 
 test "the help names the table's columns" with scenarios {
   with_table(albite_rock, () => {
@@ -41,5 +41,30 @@ test "of any other option that's repeated, the last counts" with scenarios {
     repeated = run_command("{earlier} {later} -o out")
     expect repeated.exit_code == 0 and repeated == run_command("{later} -o once")
     expect saved.files("out/quiz") == saved.files("once/quiz")
+  })
+}
+
+// What the command prints for three questions about `two_black_minerals`.
+const three_questions = """
+  Grew 54 grains.
+  The loop has 12 frames.
+  The quiz has 3 questions in 15 frames.
+  More than one mineral fits 2 of the quiz's grains.
+
+  """
+
+test "options that come before the table give way to those after it" with scenarios {
+  with_table(two_black_minerals, () => {
+    earlier = "--seed 9 --size 300 --questions 7"
+    expect run_command("{earlier} rock.csv --out out {quick} --seed 1 --questions 3")
+      == CommandResult { exit_code: 0, stdout: three_questions }
+  })
+}
+
+test "a spreadsheet's export makes a lesson, with its mark, spaces and blank cells" with scenarios {
+  rows = "\u{feff},,,,\r\n,Order, Name ,PROPORTION,Birefringence\r\n"
+    + ",1,Garnet,20,0\r\n,,,,\r\n,1, Magnetite ,15,0\r\n,2,Quartz,65,0.009\r\n"
+  with_table(rows, () => {
+    expect printed_for("{quick} --questions 3") == three_questions
   })
 }

@@ -34,6 +34,15 @@ test "a table with semicolons or tabs is refused, and told to use commas" with s
   })
 }
 
+test "a mineral that's listed twice is refused by its line, counting blank ones" with scenarios {
+  with_table("{columns}\nQuartz,60,2,0.009\n\nQUARTZ,40,1,0.009\n", () => {
+    expect run(quick) == CommandResult {
+      exit_code: 2,
+      stderr: "rockslice: rock.csv: line 4: QUARTZ is listed twice\n",
+    }
+  })
+}
+
 test "a bad color is refused with or without --plain, and nothing is saved" with scenarios {
   (rows, message) = each(
     (
@@ -61,7 +70,7 @@ test "an option that's out of range is refused" with scenarios {
     (name, value) =
       each(("--step", 7), ("--step", 0), ("--step", 45), ("--size", 199), ("--thickness", 0))
     result = run("{name} {value}")
-    expect result.exit_code == 2 and result.stderr.contains(name)
+    expect result.exit_code == 2 and result.stdout == "" and result.stderr.contains(name)
   })
 }
 
