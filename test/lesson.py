@@ -1,11 +1,15 @@
 #!/usr/bin/env python3
-"""Runs the built program, $PROGRAM, in an empty folder, and checks the files that it saves."""
+"""Runs the built program, $PROGRAM, and checks the files that it saves.
+
+Each check starts in a folder of its own, which holds only the TABLES.
+"""
 import filecmp
 import hashlib
 import os
 import re
 import shutil
 import subprocess
+import tempfile
 from pathlib import Path
 from xml.etree import ElementTree
 
@@ -34,7 +38,12 @@ Plagioclase,12,3,0.009,striped,blocky,0.3,,
 Quartz,35,4,0.009,none,irregular,0.25,,
 """
 
+TABLES = {"rock.csv": ROCK, "schist.csv": SCHIST, "colored.csv": COLORED_SCHIST}
 SAMPLES = Path(__file__).resolve().parent.parent / "rocks"
+
+# The known lesson is the schist's with these options, and this is the digest of its loop.
+KNOWN_OPTIONS = ["--size", "400", "--step", "30", "--pause", "1", "--questions", "12"]
+KNOWN_LOOP = "1aab24a45bdfba0d"
 
 
 def run(*arguments, table="rock.csv"):
@@ -104,10 +113,8 @@ def digest(paths):
 
 def check_known_lesson():
     """An instructor may make a lesson again, and use it with frames or a map that she already has."""
-    Path("schist.csv").write_text(SCHIST)
-    run("--out", "known", "--size", "400", "--step", "30", "--pause", "1", "--questions", "12",
-        table="schist.csv")
-    assert digest(frames("known/loop")) == "1aab24a45bdfba0d"
+    run("--out", "known", *KNOWN_OPTIONS, table="schist.csv")
+    assert digest(frames("known/loop")) == KNOWN_LOOP
     assert digest(frames("known/quiz")) == "107fb1c73801a836"
     assert digest([Path("known/key.svg")]) == "209d7318edc6a038"
     key = Path("known/key.txt").read_text(encoding="utf-8")
@@ -119,8 +126,8 @@ def check_known_lesson():
 
 def check_colors_change_nothing():
     """Without --plain, the colored schist makes the known lesson, file for file."""
-    run("--out", "colored", "--size", "400", "--step", "30", "--pause", "1", "--questions", "12",
-        table="colored.csv")
+    run("--out", "known", *KNOWN_OPTIONS, table="schist.csv")
+    run("--out", "colored", *KNOWN_OPTIONS, table="colored.csv")
     known, colored = (sorted(Path(folder).rglob("*")) for folder in ["known", "colored"])
     assert [path.parts[1:] for path in known] == [path.parts[1:] for path in colored]
     assert digest(filter(Path.is_file, known)) == digest(filter(Path.is_file, colored))
@@ -132,7 +139,7 @@ def check_plain_lesson():
                   "--plain", table="colored.csv")
     assert printed == ("Grew 196 grains.\nThe loop has 24 frames.\nThe plain loop has 24 frames.\n"
                        "The quiz has 12 questions in 410 frames.\n")
-    assert digest(frames("plain/loop")[::2]) == digest(frames("known/loop"))
+    assert digest(frames("plain/loop")[::2]) == KNOWN_LOOP
     assert len(frames("plain/quiz")) == 410
 
     # The map tells each pixel's mineral in plain light too.
@@ -219,13 +226,21 @@ def check_largest_picture():
     assert read_key("large")[0][0][1] != "Calcite" and read_key("large_ask")[0][0][1] == "Calcite"
 
 
-Path("rock.csv").write_text(ROCK)
-Path("colored.csv").write_text(COLORED_SCHIST)
-check_usual_lesson()
-check_runs_repeat()
-check_known_lesson()
-check_colors_change_nothing()
-check_plain_lesson()
-check_sample_rocks()
-check_ask_changes_only_the_last_question()
-check_largest_picture()
+def run_alone(check):
+    start = Path.cwd()
+    with tempfile.TemporaryDirectory(dir=start) as folder:
+        os.chdir(folder)
+        for name, table in TABLES.items():
+            Path(name).write_text(table)
+        check()
+        os.chdir(start)
+
+
+run_alone(check_usual_lesson)
+run_alone(check_runs_repeat)
+run_alone(check_known_lesson)
+run_alone(check_colors_change_nothing)
+run_alone(check_plain_lesson)
+run_alone(check_sample_rocks)
+run_alone(check_ask_changes_only_the_last_question)
+run_alone(check_largest_picture)
