@@ -1,10 +1,10 @@
 // Chooses the grains that the quiz asks about, and where the stage pauses for each.
 import random
-import ./bands
 import ./light
 import ./microscope { Microscope }
 import ./slice { Grain }
 import ./stage { Angle, PictureSide, Step }
+import ./twins
 
 pub type QuestionCount = Int where 1 <= it <= 99
 
@@ -176,7 +176,7 @@ fn next_question(
       :anywhere => room_anywhere(scope, index, pause)
     }
 
-    if roomy is some(question) and not hides_its_twins(scope, question) { return question }
+    if roomy is some(question) and not twins.are_hidden(scope, index, pause) { return question }
   }
 
   none
@@ -295,23 +295,4 @@ fn has_room(scope: Microscope, question: Question) -> Bool {
   }
 
   true
-}
-
-// A grain that was hemmed in can be nearly all host or all twin, and then it looks like a mineral
-// that has no twins. So each set of layers has to plainly cover about a third of the clear circle's
-// area. So does what's left of a striped grain without its two largest bands, or it would look like
-// two halves.
-fn hides_its_twins(scope: Microscope, question: Question) -> Bool {
-  grain = scope.slice.grains[question.grain]
-  twins = scope.slice.minerals[grain.mineral].twins
-  if twins is :untwinned or grain.retardation == 0 { return false }
-
-  seen = bands.of(scope, question.grain, question.pause)
-  areas = seen.map(band => band.plain_area).sorted()
-  twin = seen.filter(band => band.is_twin).sum(band => band.plain_area)
-  host = areas.sum() - twin
-  beyond_two_bands = areas.sum() - areas.last_items(2).sum()
-
-  least_area = clear_radius(scope.side).pow(2)
-  min(host, twin) < least_area or (twins is :striped and beyond_two_bands < least_area)
 }

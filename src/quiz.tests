@@ -1,9 +1,5 @@
-import ./minerals { Mineral, Shape }
-import ./samples { albite, biotite, garnet, granite_table, olivine, questions_of, scope_of }
-
-fn mineral_of(scope: Microscope, question: Question) -> Int {
-  scope.slice.grains[question.grain].mineral
-}
+import ./minerals { Mineral }
+import ./samples { albite, biotite, garnet, mineral_of, olivine, questions_of, scope_of }
 
 test "each mineral is asked about before any is repeated, however rare it is" {
   scope = scope_of([Mineral { ..garnet, proportion: 5 }, olivine, albite], each(1..=4))
@@ -117,74 +113,6 @@ test "the minerals aren't asked about in an order that a student could guess" {
   expect orders.size == 6
 }
 
-test "orthoclase whose twin can't be seen, and so looks like quartz, isn't asked about" {
-  var rng = random.new(6)
-  scope = microscope.prepare(edit rng, minerals.parse(granite_table), 600, 30)
-  [question] = choose(edit rng, scope, 5, 5).filter(asked => mineral_of(scope, asked) == 4)
-    else panic("one question is about orthoclase")
-  cells = List
-    .filled_by(600 * 600, pixel => scope.cell_at(question.pause, pixel))
-    .filter_map(cell => cell)
-    .filter(cell => cell.grain == question.grain and cell.clarity > 127)
-  expect cells.count(cell => cell.twin_part == 0) > 0
-  expect cells.count(cell => cell.twin_part == 255) > 0
-}
-
-// The rule for twins, done slowly. Two pixels of one set of layers are in the same band unless a
-// pixel of the other set lies between them, measuring across the grain's length.
-fn shows_its_twins(scope: Microscope, index: u32, pause: Angle) -> Bool {
-  grain = scope.slice.grains[index]
-  twins = scope.slice.minerals[grain.mineral].twins
-  if twins is :untwinned or grain.retardation == 0 { return true }
-
-  length = F64(grain.direction).to_radians()
-  var seen = [List<F64>(), List<F64>()], plain = [List<F64>(), List<F64>()]
-  for pixel in 0..scope.side * scope.side {
-    at = stage.cell_under(scope.side, pause, pixel % scope.side, pixel / scope.side) else continue
-    cell = scope.slice.cells[at] else panic("there's no gap in view")
-    if cell.grain != index { continue }
-    across = F64(at / scope.slice.side) * length.cos() - F64(at % scope.slice.side) * length.sin()
-    set = Int(cell.twin_part) / 128
-    seen[set].push(across)
-    if cell.clarity >= 128 and cell.twin_part is 0 | 255 { plain[set].push(across) }
-  }
-
-  var areas = Map<(Int, Int), Int>()
-  for set in 0..2 {
-    others = seen[1 - set].sorted_by(across => across)
-    for across in plain[set] {
-      areas.increment((set, others.partition_point(other => other < across)))
-    }
-  }
-
-  enough = max(scope.side.ceil_div(60), 6).pow(2)
-  plain[0].size >= enough
-    and plain[1].size >= enough
-    and (twins is :simple or areas.values().sorted().reversed()[2..].sum() >= enough)
-}
-
-test "a twinned grain is passed over exactly when a student couldn't see its kind of twins" (
-  seed: u32,
-  shape: Shape,
-) {
-  set_time_limit(120s)
-
-  // Coarse grains that are hemmed in have few bands, and fine ones have bands that are all blur.
-  for grain_mm in [0.5, 1.5] {
-    striped = Mineral { ..albite, shape, grain_mm }
-    scope = scope_of([biotite, Mineral { ..olivine, twins: :simple }, striped], seed)
-    for question in questions_of(scope, 99, 30) {
-      expect shows_its_twins(scope, question.grain, question.pause)
-    }
-
-    for index in 0..scope.slice.grains.size {
-      question = Question { grain: u32(index), pause: Int(seed) % 360, column: 0, row: 0 }
-      expect hides_its_twins(scope, question)
-        != shows_its_twins(scope, question.grain, question.pause)
-    }
-  }
-}
-
 fn including(
   scope: Microscope,
   take questions: List<Question>,
@@ -207,7 +135,7 @@ fn best_grain(scope: Microscope, mineral: Size, from: Angle, step: Step) -> u32?
       continue
     }
 
-    if not shows_its_twins(scope, u32(index), pause) { continue }
+    if not twins.shows_its_twins(scope, u32(index), pause) { continue }
 
     area = shown.count(seen => seen == u32(index))
     start = shown.find(u32(index)) else panic("a grain that has room is in view")

@@ -50,3 +50,7 @@ pub fn questions_of(
   var rng = random.new(seed)
   quiz.choose(edit rng, scope, step, wanted)
 }
+
+pub fn mineral_of(scope: Microscope, question: Question) -> Int {
+  scope.slice.grains[question.grain].mineral
+}

@@ -1,12 +1,32 @@
-// Finds the bands that a grain's twins divide it into, as they're seen in a picture.
+// Judges whether a student could see a grain's kind of twins.
 import ./crystal
 import ./growth
 import ./microscope { Microscope }
+import ./quiz
 import ./stage { Angle }
+
+// A grain that was hemmed in can be nearly all host or all twin, and then it looks like a mineral
+// that has no twins. So each set of layers has to plainly cover about a third of the clear circle's
+// area. So does what's left of a striped grain without its two largest bands, or it would look like
+// two halves.
+pub fn are_hidden(scope: Microscope, index: u32, angle: Angle) -> Bool {
+  grain = scope.slice.grains[index]
+  twins = scope.slice.minerals[grain.mineral].twins
+  if twins is :untwinned or grain.retardation == 0 { return false }
+
+  bands = bands_of(scope, index, angle)
+  areas = bands.map(band => band.plain_area).sorted()
+  twin = bands.filter(band => band.is_twin).sum(band => band.plain_area)
+  host = areas.sum() - twin
+  beyond_two_bands = areas.sum() - areas.last_items(2).sum()
+
+  least_area = quiz.clear_radius(scope.side).pow(2)
+  min(host, twin) < least_area or (twins is :striped and beyond_two_bands < least_area)
+}
 
 // A stretch of one set of layers, which runs the length of the grain. It's one band even if a
 // neighbor cuts it in pieces.
-pub data Band {
+data Band {
   is_twin: Bool,
 
   // Its pixels that aren't blurred or on a dark boundary. A thin band may have none, but it's still
@@ -18,7 +38,7 @@ pub data Band {
 data Spot { across: F64, is_twin: Bool, is_plain: Bool }
 
 // Returns the bands that are in view, from one side of the grain to the other.
-pub fn of(scope: Microscope, grain: u32, angle: Angle) -> List<Band> {
+fn bands_of(scope: Microscope, grain: u32, angle: Angle) -> List<Band> {
   sideways = crystal.unit_vector(scope.slice.grains[grain].direction + 90)
   var spots = List<Spot>()
   for row in 0..scope.side {
