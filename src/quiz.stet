@@ -1,9 +1,10 @@
 // Chooses the grains that the quiz asks about, and where the stage pauses for each.
 import random
+import ./clear_circle { Center, Search }
 import ./light
 import ./microscope { Microscope }
 import ./slice { Grain }
-import ./stage { Angle, PictureSide, Step }
+import ./stage { Angle, Step }
 import ./twins
 
 pub type QuestionCount = Int where 1 <= it <= 99
@@ -15,35 +16,12 @@ pub const least_percent = 60
 pub data Question {
   grain: u32,
   pause: Angle,
-
-  // In the paused picture, the middle of a circle that lies wholly in the grain.
-  column: Int,
-  row: Int,
-}
-
-// A grain is large enough to see clearly if it has room for a circle of this radius, in pixels. A
-// limit on area alone would let in long slivers.
-pub fn clear_radius(side: PictureSide) -> Int {
-  claim 2 * result >= 12 and 2 * result * 30 >= side
-
-  max(side.ceil_div(60), 6)
+  center: Center,  // Of a circle that lies wholly in the grain, in the paused picture.
 }
 
 // Every pixel of the question's circle is in the picture, and shows its grain during the pause.
 pub spec fn is_large_enough(scope: Microscope, question: Question) -> Bool {
-  radius = clear_radius(scope.side)
-  radius <= question.column < scope.side - radius
-    and radius <= question.row < scope.side - radius
-    and every down in -radius..=radius {
-      every right in -radius..=radius {
-        if right * right + down * down <= radius * radius {
-          scope.grain_at(
-            question.pause,
-            (question.row + down) * scope.side + question.column + right,
-          ) == question.grain
-        }
-      }
-    }
+  clear_circle.fits(scope, question.grain, question.pause, question.center)
 }
 
 // Returns `wanted` questions, or fewer if the slice runs out of suitable grains. They come in
@@ -152,10 +130,6 @@ fn grains_by_area(scope: Microscope) -> List<u32> {
   areas.keys().reversed().sorted_by(grain => areas[grain])
 }
 
-// Where the clear circle is tried. Trying only the core can miss a grain that's barely wide enough,
-// but the quiz's own choices keep to it, so that keys that were already printed stay right.
-type Search = at_core | anywhere
-
 // Takes grains from the end of the list until it finds one that's large enough, and shows any twins
 // that it has.
 fn next_question(
@@ -171,12 +145,8 @@ fn next_question(
 
   while grains.pop() is some(index) {
     pause = pause_after(from, directions[index], step)
-    roomy = match search {
-      :at_core => room_at_core(scope, index, pause)
-      :anywhere => room_anywhere(scope, index, pause)
-    }
-
-    if roomy is some(question) and not twins.are_hidden(scope, index, pause) { return question }
+    center = clear_circle.find_room(scope, index, pause, search) else continue
+    if not twins.are_hidden(scope, index, pause) { return Question { grain: index, pause, center } }
   }
 
   none
@@ -187,112 +157,4 @@ fn next_question(
 fn pause_after(from: Angle, direction: Int, step: Step) -> Angle {
   angles = List.filled_by(90 / step, frames => stage.turned(from, u16(90 + frames * step)))
   angles.max_by(angle => light.brightness(direction + angle)) else panic("a step is less than 90°")
-}
-
-fn room_at_core(scope: Microscope, grain: u32, pause: Angle) -> Question? {
-  (column, row) = stage.pixel_over(scope.side, pause, scope.slice.grains[grain].core)
-  question = Question { grain, pause, column, row }
-  if has_room(scope, question) { question } else { none }
-}
-
-// The clear circle doesn't fit in the grain when its middle is at this column and row.
-spec fn is_cramped(scope: Microscope, grain: u32, pause: Angle, column: Size, row: Size) -> Bool {
-  not is_large_enough(scope, Question { grain, pause, column, row })
-}
-
-// A rock may have thousands of grains to try, so this goes by square tiles, most of which are ruled
-// out by one pixel.
-fn room_anywhere(scope: Microscope, grain: u32, pause: Angle) -> Question? {
-  claim match result {
-    some(found) => found.grain == grain and found.pause == pause and is_large_enough(scope, found)
-    none => every x: Size, y: Size { is_cramped(scope, grain, pause, x, y) }
-  }
-
-  tile = tile_width(scope.side)
-  for top in 0..scope.side by tile {
-    invariant every x: Size, y: Size {
-      if y < top { is_cramped(scope, grain, pause, x, y) }
-    }
-
-    for left in 0..scope.side by tile {
-      invariant every x in 0..left {
-        every y in top..top + tile { is_cramped(scope, grain, pause, x, y) }
-      }
-
-      if room_in_tile(scope, grain, pause, left, top) is some(question) { return question }
-    }
-  }
-
-  none
-}
-
-// A tile is so small that a clear circle whose middle is anywhere in it covers all of it.
-fn tile_width(side: PictureSide) -> Int { clear_radius(side) * 2 / 3 }
-
-fn room_in_tile(scope: Microscope, grain: u32, pause: Angle, left: Size, top: Size) -> Question? {
-  require left < scope.side, top < scope.side
-
-  spec width = tile_width(scope.side)
-  claim match result {
-    some(found) => found.grain == grain and found.pause == pause and is_large_enough(scope, found)
-    none => every x in left..left + width {
-      every y in top..top + width { is_cramped(scope, grain, pause, x, y) }
-    }
-  }
-
-  tile = tile_width(scope.side)
-  if scope.grain_at(pause, top * scope.side + left) != grain {
-    prove every x in left..left + tile {
-      every y in top..top + tile { is_cramped(scope, grain, pause, x, y) }
-    } by {
-      covers_its_tile(scope, Question { grain, pause, column: x, row: y }, left - x, top - y)
-    }
-
-    return none
-  }
-
-  for row in top..top + tile {
-    invariant every x in left..left + tile {
-      every y in top..row { is_cramped(scope, grain, pause, x, y) }
-    }
-
-    for column in left..left + tile {
-      invariant every x in left..column { is_cramped(scope, grain, pause, x, row) }
-
-      question = Question { grain, pause, column, row }
-      if has_room(scope, question) { return question }
-    }
-  }
-
-  none
-}
-
-proof fn covers_its_tile(scope: Microscope, question: Question, right: Int, down: Int) {
-  spec tile = tile_width(scope.side)
-  spec radius = clear_radius(scope.side)
-  claim if -tile < right <= 0 and -tile < down <= 0 and is_large_enough(scope, question) {
-    scope.grain_at(question.pause, (question.row + down) * scope.side + question.column + right)
-      == question.grain
-  }
-
-  prove if -tile < right <= 0 and -tile < down <= 0 {
-    right * right + down * down <= radius * radius
-  }
-}
-
-fn has_room(scope: Microscope, question: Question) -> Bool {
-  claim result == is_large_enough(scope, question)
-
-  radius = clear_radius(scope.side)
-  if not (radius <= question.column < scope.side - radius) { return false }
-  if not (radius <= question.row < scope.side - radius) { return false }
-  for down in -radius..radius + 1 {
-    for right in -radius..radius + 1 {
-      if right * right + down * down > radius * radius { continue }
-      pixel = (question.row + down) * scope.side + question.column + right
-      if scope.grain_at(question.pause, pixel) != question.grain { return false }
-    }
-  }
-
-  true
 }

@@ -1,8 +1,8 @@
 // Judges whether a student could see a grain's kind of twins.
+import ./clear_circle { clear_radius }
 import ./crystal
 import ./growth
 import ./microscope { Microscope }
-import ./quiz
 import ./stage { Angle }
 
 // A grain that was hemmed in can be nearly all host or all twin, and then it looks like a mineral
@@ -20,7 +20,7 @@ pub fn are_hidden(scope: Microscope, index: u32, angle: Angle) -> Bool {
   host = areas.sum() - twin
   beyond_two_bands = areas.sum() - areas.last_items(2).sum()
 
-  least_area = quiz.clear_radius(scope.side).pow(2)
+  least_area = clear_radius(scope.side).pow(2)
   min(host, twin) < least_area or (twins is :striped and beyond_two_bands < least_area)
 }
 

@@ -1,6 +1,7 @@
 import random
 import ./minerals { Mineral, Shape }
 import ./samples { albite, biotite, granite_table, mineral_of, olivine, questions_of, scope_of }
+import ./quiz
 
 // The rule for twins, done slowly. Two pixels of one set of layers are in the same band unless a
 // pixel of the other set lies between them, measuring across the grain's length.
