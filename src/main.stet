@@ -6,6 +6,7 @@ import file_details
 import io
 import random
 import system
+import ./ask
 import ./lesson
 import ./light { Thickness }
 import ./look_alikes
@@ -64,7 +65,7 @@ fn make_lesson(options: Options, rock: [Mineral], asked_for: Size?) {
   claim if succeeds { lesson.save_quiz returned _ }
   claim if succeeds and asked_for is some(wanted) {
     every lesson.save_quiz(scope: shown, questions: saved) returned _ {
-      quiz.asks_about(shown, saved, wanted) == (warn_left_out never called)
+      ask.asks_about(shown, saved, wanted) == (warn_left_out never called)
     }
   }
 
@@ -75,7 +76,7 @@ fn make_lesson(options: Options, rock: [Mineral], asked_for: Size?) {
   scope = microscope.prepare(edit rng, rock, options.size, options.thickness)
   var questions = quiz.choose(edit rng, scope, options.step, options.questions)
   if asked_for is some(mineral) {
-    quiz.include_mineral(edit questions, scope, options.step, mineral)
+    ask.include_mineral(edit questions, scope, options.step, mineral)
   }
 
   shots = reel.shots(questions, options.step, options.pause, options.plain)
@@ -109,7 +110,7 @@ fn make_lesson(options: Options, rock: [Mineral], asked_for: Size?) {
     )
   }
 
-  if asked_for is some(mineral) and not quiz.asks_about(scope, questions, mineral) {
+  if asked_for is some(mineral) and not ask.asks_about(scope, questions, mineral) {
     warn_left_out(rock[mineral].name)
   }
 }
