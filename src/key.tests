@@ -1,4 +1,5 @@
 import random
+import ./marking
 import ./microscope
 import ./papers
 import ./picture { Rgb }
@@ -29,7 +30,7 @@ test "the key names the mineral of the grain that each pause leaves undimmed" {
   questions = questions_of(scope, 6)
   lines = text(scope, questions, census.of(scope), has_plain: false).lines()
   for shot in reel.shots(questions, 5, 1, has_plain: false).filter(shot => shot.is_pause) {
-    (marked, plain) = (reel.draw(scope, questions, shot), scope.frame(shot.angle))
+    (marked, plain) = (marking.draw(scope, questions, shot), scope.frame(shot.angle))
     words = lines[3 + shot.question].words().list()
     expect words[0] == "{shot.question + 1}" and words[2] == "{shot.angle}°"
 

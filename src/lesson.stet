@@ -5,6 +5,7 @@ import ./census
 import ./color_chart
 import ./key
 import ./key_map
+import ./marking
 import ./microscope { Microscope, View }
 import ./quiz { Question }
 import ./reel { Shot }
@@ -54,7 +55,7 @@ pub fn save_quiz(folder: Path, scope: Microscope, questions: [Question], shots: 
   total = shots.sum(shot => shot.frame_count)
   var saved = 0
   for shot in shots {
-    ppm = reel.draw(scope, questions, shot).ppm()
+    ppm = marking.draw(scope, questions, shot).ppm()
     for _ in 0..shot.frame_count {
       save_frame("{folder}/quiz", saved, total, ppm)
       saved += 1

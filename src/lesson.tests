@@ -90,7 +90,7 @@ test "any table makes a lesson whose key fits its rock" (
     badge = papers.badge(map, answer.number)
     expect mapped.get(badge) == answer.mineral and answer.pause == shot.angle
 
-    marked = reel.draw(scope, questions, shot)
+    marked = marking.draw(scope, questions, shot)
     inside = viewer.outlined_with(marked, viewer.turned(side, badge, shot.angle)) else []
     expect inside.size >= 113  // A circle that's 12 wide.
   }

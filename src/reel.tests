@@ -1,4 +1,3 @@
-import ./minerals { Mineral }
 import ./samples { albite, biotite, garnet, magnetite, olivine, questions_of, scope_of }
 
 test "the stage turns smoothly, and pauses once for each question" {
@@ -19,48 +18,6 @@ test "the stage turns smoothly, and pauses once for each question" {
   }
 }
 
-test "the outline goes all the way around the grain, and a pause dims only the rest" {
-  scope = scope_of([garnet, olivine, albite])
-  questions = questions_of(scope, 6, 30)
-  for shot in shots(questions, 30, 1, has_plain: false) {
-    marked = draw(scope, questions, shot)
-    plain = scope.frame(shot.angle, "Grain {shot.question + 1}")
-    grain = questions[shot.question].grain
-    is_in_grain = List.filled_by(200 * 200, pixel => scope.grain_at(shot.angle, pixel) == grain)
-    var dimmed = 0
-    for pixel in 200..199 * 200 {
-      if is_in_grain[pixel] {
-        expect marked.pixels[pixel] == plain.pixels[pixel]
-      } else if [-1, 1, -200, 200].any(offset => is_in_grain[pixel + offset]) {
-        expect marked.pixels[pixel] == dial.highlight
-      } else if marked.pixels[pixel].green < plain.pixels[pixel].green {
-        dimmed += 1
-      }
-    }
-
-    expect (dimmed > 10_000) == shot.is_pause
-  }
-}
-
-test "a grain that fills the view is outlined on the dial" {
-  scope = scope_of([Mineral { ..garnet, grain_mm: 4 }])
-  questions = questions_of(scope, 6, 30)
-  expect scope.slice.grains.size == 1 and questions.size == 1
-  expect draw(scope, questions, shots(questions, 30, 1, has_plain: false)[0]).pixels[100 * 200 + 9]
-    == dial.highlight
-}
-
-test "the outline is a thin yellow line with a black border, so it shows against any color" {
-  (side, width) = each((200, 1), (600, 2), (2160, 9))
-  white = Rgb { red: 255, green: 255, blue: 255 }
-  across = List.filled_by(outline.reach(side) + 1, at => outlined(white, side, (at + 1) * (at + 1)))
-  expect across.count(color => color == dial.highlight) == width
-  expect across[width].blue < 64 and across[width].red < 128
-
-  // It has faded out by the end of its reach, which would otherwise cut it off square.
-  expect across.last() == white
-}
-
 test "each question begins with a whole plain turn, and the stage still never jumps" {
   step: Step = each(1, 5, 18, 30)
   questions = questions_of(scope_of([magnetite, biotite, albite]), 6, step)
@@ -75,20 +32,5 @@ test "each question begins with a whole plain turn, and the stage still never ju
       shot => shot.view is :plain and not shot.is_pause and shot.frame_count == 1
     )
     expect turn[360 / step..].all(shot => shot.view is :crossed)
-  }
-}
-
-test "a plain quiz frame repeats after a half turn, with its outline" {
-  side = each(200, 201)
-  scope = scope_of([magnetite, biotite, albite], side: side)
-  questions = questions_of(scope, 6, 30)
-  for question in 0..questions.size {
-    frames = plain_turn(question, 60, 30).map(shot => draw(scope, questions, shot))
-    for pixel in 0..side * side {
-      if not stage.is_in_field(side, pixel % side, pixel / side) { continue }
-      for number in 0..6 {
-        expect frames[number + 6].pixels[side * side - 1 - pixel] == frames[number].pixels[pixel]
-      }
-    }
   }
 }
