@@ -51,7 +51,7 @@ pub proof fn field_has_margin(side: PictureSide, column: Int, row: Int) {
 }
 
 // A column and a row make one of the picture's pixels, and can be worked out from it again.
-pub proof fn is_in_picture(side: PictureSide, column: Int, row: Int) {
+pub proof fn pixel_index_round_trips(side: PictureSide, column: Int, row: Int) {
   require 0 <= column < side, 0 <= row < side
 
   spec pixel = row * side + column

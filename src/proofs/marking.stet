@@ -22,8 +22,8 @@ pub proof fn repeats_every_quarter_turn(
     if stage.is_in_field(side, column, row) { after.pixels[moved] == before.pixels[pixel] }
   }
 
-  stage.is_in_picture(side, column, row)
-  stage.is_in_picture(side, side - 1 - row, column)
+  stage.pixel_index_round_trips(side, column, row)
+  stage.pixel_index_round_trips(side, side - 1 - row, column)
   microscope.repeats_every_quarter_turn(scope, shot.angle, "Grain {shot.question + 1}", column, row)
   marks_turn(scope, shot.angle, questions[shot.question].grain, column, row)
 }
@@ -51,8 +51,8 @@ pub proof fn plain_repeats_every_half_turn(
     if stage.is_in_field(side, column, row) { after.pixels[moved] == before.pixels[pixel] }
   }
 
-  stage.is_in_picture(side, column, row)
-  stage.is_in_picture(side, side - 1 - row, column)
+  stage.pixel_index_round_trips(side, column, row)
+  stage.pixel_index_round_trips(side, side - 1 - row, column)
   prove stage.turned(halfway.angle, 90) == later.angle
   prove stage.is_in_field(side, side - 1 - row, column) == stage.is_in_field(side, column, row)
   microscope.plain_repeats_every_half_turn(

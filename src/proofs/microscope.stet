@@ -22,9 +22,8 @@ pub proof fn repeats_every_quarter_turn(
     if stage.is_in_field(side, column, row) { after.pixels[moved] == before.pixels[pixel] }
   }
 
-  prove pixel % side == column and pixel / side == row
-  prove moved % side == side - 1 - row and moved / side == column
-  prove 0 <= pixel < side * side and 0 <= moved < side * side
+  stage.pixel_index_round_trips(side, column, row)
+  stage.pixel_index_round_trips(side, side - 1 - row, column)
   prove stage.cell_under(side, later, side - 1 - row, column)
     == stage.cell_under(side, angle, column, row)
   prove every direction in -1000..1000 {
@@ -57,8 +56,8 @@ pub proof fn plain_repeats_every_half_turn(
     if stage.is_in_field(side, column, row) { after.pixels[moved] == before.pixels[pixel] }
   }
 
-  stage.is_in_picture(side, column, row)
-  stage.is_in_picture(side, side - 1 - column, side - 1 - row)
+  stage.pixel_index_round_trips(side, column, row)
+  stage.pixel_index_round_trips(side, side - 1 - column, side - 1 - row)
   prove stage.cell_under(side, later, side - 1 - column, side - 1 - row)
     == stage.cell_under(side, angle, column, row)
   if scope.color_at(angle, pixel, :plain) returns first
@@ -77,8 +76,8 @@ pub proof fn grains_turn(scope: Microscope, angle: Angle, column: Int, row: Int)
     after[column * side + side - 1 - row] == before[row * side + column]
   }
 
-  stage.is_in_picture(side, column, row)
-  stage.is_in_picture(side, side - 1 - row, column)
+  stage.pixel_index_round_trips(side, column, row)
+  stage.pixel_index_round_trips(side, side - 1 - row, column)
   prove stage.cell_under(side, later, side - 1 - row, column)
     == stage.cell_under(side, angle, column, row)
 }
