@@ -149,7 +149,7 @@ fn backdrop(color: Rgb, dims: Bool, side: PictureSide, squared_gap: Int?) -> Rgb
   }
 
   behind = if dims { dimmed(color) } else { color }
-  outlined(behind, side, squared_gap else return behind)
+  outline.painted_over(behind, side, squared_gap else return behind)
 }
 
 fn dimmed(color: Rgb) -> Rgb {
@@ -164,16 +164,4 @@ pub spec fn is_dimmed(color: Rgb, was: Rgb) -> Bool {
   4 * was.red - 5 <= 10 * color.red <= 5 * was.red + 5
     and 4 * was.green - 5 <= 10 * color.green <= 5 * was.green + 5
     and 4 * was.blue - 5 <= 10 * color.blue <= 5 * was.blue + 5
-}
-
-// The line has a black border, so that it shows against any color.
-fn outlined(behind: Rgb, side: PictureSide, squared_gap: Int) -> Rgb {
-  claim if 0 <= squared_gap <= 1 { result == dial.highlight }
-
-  width = F64(max(side / 240, 1))
-  gap = F64(squared_gap).sqrt()
-
-  // Next to the grain, the yellow is at full strength, so nothing behind it shows.
-  prove if 0 <= squared_gap <= 1 { width + 1.3 - gap >= 1.0 }
-  behind.mixed(picture.black, width + 2.5 - gap).mixed(dial.highlight, width + 1.3 - gap)
 }

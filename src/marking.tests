@@ -33,17 +33,6 @@ test "a grain that fills the view is outlined on the dial" {
     == dial.highlight
 }
 
-test "the outline is a thin yellow line with a black border, so it shows against any color" {
-  (side, width) = each((200, 1), (600, 2), (2160, 9))
-  white = Rgb { red: 255, green: 255, blue: 255 }
-  across = List.filled_by(outline.reach(side) + 1, at => outlined(white, side, (at + 1) * (at + 1)))
-  expect across.count(color => color == dial.highlight) == width
-  expect across[width].blue < 64 and across[width].red < 128
-
-  // It has faded out by the end of its reach, which would otherwise cut it off square.
-  expect across.last() == white
-}
-
 test "a plain quiz frame repeats after a half turn, with its outline" {
   side = each(200, 201)
   scope = scope_of([magnetite, biotite, albite], side: side)

@@ -1,16 +1,43 @@
-// Finds the pixels that are near a grain's edge, where the quiz draws its outline.
+// The outline of a quiz grain: which pixels are near the grain's edge, and what color each becomes.
 //
 // `shown` has the grain that each pixel shows, in rows that are `side` long.
 part proofs/outline
 
+import ./dial
+import ./picture { Rgb }
 import ./stage { PictureSide }
+
+// The yellow line's width in whole pixels. In the smallest pictures this is 0, and the line gets 1.
+fn scaled_width(side: PictureSide) -> Int { side / 240 }
+
+// The line has a black border, so that it shows against any color. Each of the two fades over its
+// last pixel, and ends this many pixels beyond the line's width.
+// - The yellow's end has to be at least 1, so that the whole line is at full strength.
+// - The border's has to be about a pixel farther, so that some black shows.
+// - The margin is the border's end rounded up. With less, the reach could cut the border square.
+const yellow_end = 1.3
+const border_end = 2.5
+const reach_margin = 3
 
 // No part of the outline is more than this many pixels across or down from its grain.
 pub fn reach(side: PictureSide) -> Int {
   // The claims about the outline are in terms of this, so they'd allow any width without a limit.
   claim 240 * (result - 3) <= side
 
-  side / 240 + 3
+  scaled_width(side) + reach_margin
+}
+
+// Returns the color of a pixel that's this far outside the grain.
+pub fn painted_over(behind: Rgb, side: PictureSide, squared_gap: Int) -> Rgb {
+  claim if 0 <= squared_gap <= 1 { result == dial.highlight }
+
+  width = F64(max(scaled_width(side), 1))
+  gap = F64(squared_gap).sqrt()
+
+  // Next to the grain, the yellow is at full strength, so nothing behind it shows.
+  prove if 0 <= squared_gap <= 1 { width + yellow_end - gap >= 1.0 }
+  bordered = behind.mixed(picture.black, width + border_end - gap)
+  bordered.mixed(dial.highlight, width + yellow_end - gap)
 }
 
 type Distance = Int where -12 <= it <= 12
