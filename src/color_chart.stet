@@ -1,9 +1,9 @@
 // The students' chart of the minerals' colors in plain light.
 import markup
 import unicode
-import ./key
 import ./minerals { Mineral }
 import ./picture { Rgb }
+import ./sheet
 
 const font_size = 17
 const margin = 20
@@ -20,7 +20,7 @@ pub fn svg(minerals: [Mineral]) -> Text {
   upright = level + column_width
 
   var rows = List<Html>()
-  for index, mineral in key.in_sheet_order(minerals) {
+  for index, mineral in sheet.in_order(minerals) {
     top = 50 + row_height * index
     name: Html = "<text x='{margin}' y='{top + 21}'>{mineral.name}</text>"
     rows.push(

@@ -1,11 +1,10 @@
-// The answer key, and the sheet that the students get.
+// The answer key, which is for the instructor alone.
 import unicode
 import ./census { Census }
-import ./light
 import ./look_alikes
 import ./microscope { Microscope }
-import ./minerals { Mineral }
 import ./quiz { Question }
+import ./sheet
 import ./slice { Grain }
 
 pub fn text(scope: Microscope, questions: [Question], census: Census, has_plain: Bool) -> Text {
@@ -40,24 +39,15 @@ fn answer_table(scope: Microscope, questions: [Question], has_plain: Bool) -> Te
       "{index + 1}",
       answer(scope, question),
       "{question.pause}°",
-      describe_retardation(grain.retardation),
+      sheet.describe_retardation(grain.retardation),
       dark_angles(grain),
     ]
-    others = in_sheet_order(look_alikes.of(scope.slice, question, has_plain))
+    others = sheet.in_order(look_alikes.of(scope.slice, question, has_plain))
     if not others.is_empty() { row.push(others.map(mineral => mineral.name).join(" or ")) }
     rows.push(row)
   }
 
   unicode.format_table(rows, [:right, :left, :right])
-}
-
-pub fn in_sheet_order(minerals: [Mineral]) -> List<Mineral> {
-  minerals.sorted_by(mineral => unicode.name_key(mineral.name))
-}
-
-fn describe_retardation(retardation: light.Nanometers) -> Text {
-  if retardation == 0 { return "none" }
-  "{retardation.with_commas()} nm, order {light.color_order(retardation)}"
 }
 
 fn dark_angles(grain: Grain) -> Text {
@@ -83,51 +73,4 @@ fn share_table(scope: Microscope, census: Census) -> Text {
   }
 
   unicode.format_table(rows, [:left, :right, :right, :right])
-}
-
-// The sheet says nothing about the grains or the proportions, which would give answers away.
-pub fn student_sheet(
-  minerals: [Mineral],
-  thickness: light.Thickness,
-  question_count: Size,
-  has_plain: Bool,
-) -> Text {
-  var rows: List<List<Text>> = [
-    ["Mineral", "Birefringence", "Highest retardation", "Twins", "Share of the view"],
-  ]
-  for mineral in in_sheet_order(minerals) {
-    highest = light.highest_retardation(mineral.birefringence, thickness)
-    rows.push([
-      mineral.name,
-      mineral.birefringence.without_exponent(),
-      describe_retardation(highest),
-      mineral.twins.description,
-      "______ %",
-    ])
-  }
-
-  var sheet = """
-    QUIZ
-
-    This slice is {thickness} µm thick, and lies between crossed filters. It may have the minerals below.
-    Watch the loop, and estimate the share of the view that each one covers.
-
-    {unicode.format_table(rows, [])}
-    """
-  if has_plain {
-    sheet += "\nIn plain light, with the upper filter out, the minerals have the colors in colors.svg.\n"
-  }
-
-  if question_count > 0 {
-    sheet += "\nWatch each outlined grain turn, and name its mineral when the stage pauses.\n"
-    sheet += "An outlined grain shows from {quiz.least_percent}% to 100% of its mineral's highest retardation.\n"
-    sheet += "The outline also goes around any other grains that lie inside the one that's asked about.\n"
-    sheet += "The pause dims those. Name the grain that surrounds them, even if it's black.\n"
-  }
-
-  for number in 1..=question_count {
-    sheet += "\nGrain {number}: ______________________________\n"
-  }
-
-  sheet
 }

@@ -7,7 +7,8 @@ import ./reel
 import ./stage { Angle }
 import ./viewer
 import ./minerals { Mineral, Shape }
-import ./samples { albite, garnet, olivine, questions_of, scope_of }
+import ./samples { Kinds, albite, garnet, olivine, questions_of, scope_of, similar_minerals }
+import ./light
 
 test "the key gives the counted shares, beside the table's" {
   scope = scope_of([garnet, olivine, albite, Mineral { ..garnet, name: "Absent", proportion: 0 }])
@@ -100,30 +101,6 @@ test "twins have an angle each, and a mineral that doesn't split light has all o
   expect dark_angles(Grain { ..grain, retardation: 0 }) == "every angle"
 }
 
-test "the students' sheet lists the minerals by name, with a blank for each answer" {
-  expect student_sheet([garnet, olivine, albite], 30, 2, has_plain: false) == """
-    QUIZ
-
-    This slice is 30 µm thick, and lies between crossed filters. It may have the minerals below.
-    Watch the loop, and estimate the share of the view that each one covers.
-
-    Mineral  Birefringence  Highest retardation  Twins    Share of the view
-    Albite   0.009          270 nm, order 1      striped  ______ %
-    Garnet   0              none                 none     ______ %
-    Olivine  0.035          1,050 nm, order 2    none     ______ %
-
-    Watch each outlined grain turn, and name its mineral when the stage pauses.
-    An outlined grain shows from 60% to 100% of its mineral's highest retardation.
-    The outline also goes around any other grains that lie inside the one that's asked about.
-    The pause dims those. Name the grain that surrounds them, even if it's black.
-
-    Grain 1: ______________________________
-
-    Grain 2: ______________________________
-
-    """
-}
-
 test "each row of the key describes its own question's grain" {
   scope = scope_of([garnet, olivine, albite])
   questions = questions_of(scope, 12)
@@ -150,43 +127,6 @@ test "the table's proportions are given as percentages, whatever they add up to"
   expect rows[1].ends_with(" 33.3%") and rows[2].ends_with(" 66.7%")
 }
 
-const strengths = [0.0, 0.00001, 0.00003, 0.0006, 0.007, 0.009, 0.012, 0.04, 0.045, 0.172, 0.287]
-
-type Strength = Int where 0 <= it < strengths.size
-type Kinds = List<(Strength, minerals.Twins, Bool)> where 1 <= it.size <= 6
-
-// Returns minerals that often look alike, and whose names aren't in order. Some are only on the
-// sheet, some are pale gray, and some split light so weakly that they look black.
-fn similar_minerals(kinds: Kinds) -> List<Mineral> {
-  List.filled_by(kinds.size, index => {
-    (strength, twins, is_absent) = kinds[index]
-    Mineral {
-      name: ["Mica", "augite", "Zircon", "Blue spar", "talc", "Albite"][index],
-      proportion: if is_absent and index > 0 { 0 } else { 1 },
-      order: 1,
-      birefringence: strengths[strength],
-      twins,
-    }
-  })
-}
-
-test "every sheet that has a question says how to read the outline, and no other does" (
-  kinds: Kinds,
-  thickness: light.Thickness,
-  question_count: quiz.QuestionCount,
-  has_plain: Bool,
-) {
-  rock = similar_minerals(kinds)
-  expect student_sheet(rock, thickness, question_count, has_plain).count("""
-    An outlined grain shows from 60% to 100% of its mineral's highest retardation.
-    The outline also goes around any other grains that lie inside the one that's asked about.
-    The pause dims those. Name the grain that surrounds them, even if it's black.
-
-    """)
-    == 1
-  expect not student_sheet(rock, thickness, 0, has_plain).contains(each("outline", "pause"))
-}
-
 // To an eye, everything up to 10 nm is the same black, and everything over 3,300 the same gray.
 fn look(retardation: Int) -> Int { retardation.clamp(10, 3301) }
 
@@ -201,7 +141,7 @@ test "the key accepts just the minerals that a student can't rule out by the she
   questions = quiz.choose(edit rng, scope, 30, 12)
   key = text(scope, questions, census.of(scope), has_plain: false)
   choices =
-    papers.choices(student_sheet(scope.slice.minerals, thickness, questions.size, has_plain: false))
+    papers.choices(sheet.text(scope.slice.minerals, thickness, questions.size, has_plain: false))
   answers = papers.answers(key)
   for answer in answers {
     own = choices.first_where(choice => choice.mineral == answer.mineral) else panic("it's listed")

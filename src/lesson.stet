@@ -9,6 +9,7 @@ import ./marking
 import ./microscope { Microscope, View }
 import ./quiz { Question }
 import ./reel { Shot }
+import ./sheet
 import ./stage { Step }
 
 pub data FolderInUse {}
@@ -67,8 +68,8 @@ pub fn save_quiz(folder: Path, scope: Microscope, questions: [Question], shots: 
 
 // Call this last, so that a run that stops early leaves no key.txt.
 pub fn save_papers(folder: Path, scope: Microscope, questions: [Question], has_plain: Bool) {
-  sheet = key.student_sheet(scope.slice.minerals, scope.slice.thickness, questions.size, has_plain)
-  io.save_new("{folder}/quiz.txt", sheet)
+  handout = sheet.text(scope.slice.minerals, scope.slice.thickness, questions.size, has_plain)
+  io.save_new("{folder}/quiz.txt", handout)
   if has_plain {
     io.save_new("{folder}/colors.svg", color_chart.svg(scope.slice.minerals))
   }

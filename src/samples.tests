@@ -36,6 +36,26 @@ pub const biotite = Mineral {
 
 pub const granite_table: Str = embed "../rocks/granite.csv"
 
+const strengths = [0.0, 0.00001, 0.00003, 0.0006, 0.007, 0.009, 0.012, 0.04, 0.045, 0.172, 0.287]
+
+pub type Strength = Int where 0 <= it < strengths.size
+pub type Kinds = List<(Strength, minerals.Twins, Bool)> where 1 <= it.size <= 6
+
+// Returns minerals that often look alike, and whose names aren't in order. Some are only on the
+// sheet, some are pale gray, and some split light so weakly that they look black.
+pub fn similar_minerals(kinds: Kinds) -> List<Mineral> {
+  List.filled_by(kinds.size, index => {
+    (strength, twins, is_absent) = kinds[index]
+    Mineral {
+      name: ["Mica", "augite", "Zircon", "Blue spar", "talc", "Albite"][index],
+      proportion: if is_absent and index > 0 { 0 } else { 1 },
+      order: 1,
+      birefringence: strengths[strength],
+      twins,
+    }
+  })
+}
+
 pub fn scope_of(minerals: [Mineral], seed: Int = 1, side: PictureSide = 200) -> Microscope {
   var rng = random.new(seed)
   microscope.prepare(edit rng, minerals, side, 30)
