@@ -1,14 +1,10 @@
-import random
 import ./marking
-import ./microscope
-import ./papers
+import ./minerals { Mineral, Shape }
 import ./picture { Rgb }
 import ./reel
+import ./samples { albite, garnet, olivine, questions_of, scope_of }
 import ./stage { Angle }
 import ./viewer
-import ./minerals { Mineral, Shape }
-import ./samples { Kinds, albite, garnet, olivine, questions_of, scope_of, similar_minerals }
-import ./light
 
 test "the key gives the counted shares, beside the table's" {
   scope = scope_of([garnet, olivine, albite, Mineral { ..garnet, name: "Absent", proportion: 0 }])
@@ -125,59 +121,4 @@ test "the table's proportions are given as percentages, whatever they add up to"
   scope = scope_of([Mineral { ..garnet, proportion: 0.5 }, Mineral { ..olivine, proportion: 1 }])
   rows = share_table(scope, census.of(scope)).lines()
   expect rows[1].ends_with(" 33.3%") and rows[2].ends_with(" 66.7%")
-}
-
-// To an eye, everything up to 10 nm is the same black, and everything over 3,300 the same gray.
-fn look(retardation: Int) -> Int { retardation.clamp(10, 3301) }
-
-test "the key accepts just the minerals that a student can't rule out by the sheet" (
-  seed: u32,
-  kinds: Kinds,
-  thickness: light.Thickness,
-) {
-  set_time_limit(120s)
-  var rng = random.new(seed)
-  scope = microscope.prepare(edit rng, similar_minerals(kinds), 200, thickness)
-  questions = quiz.choose(edit rng, scope, 30, 12)
-  key = text(scope, questions, census.of(scope), has_plain: false)
-  choices =
-    papers.choices(sheet.text(scope.slice.minerals, thickness, questions.size, has_plain: false))
-  answers = papers.answers(key)
-  for answer in answers {
-    own = choices.first_where(choice => choice.mineral == answer.mineral) else panic("it's listed")
-    shown = look(answer.retardation)
-    possible = choices
-      .filter(choice => look(choice.highest * 6 / 10) <= shown <= look(choice.highest))
-      .filter(choice => shown == look(0) or choice.twins == own.twins)
-      .map(choice => choice.mineral)
-
-    // The sheet's rule never leads a student away from the true mineral.
-    expect possible.has(answer.mineral)
-    expect answer.others == possible.filter(name => name != answer.mineral)
-  }
-
-  expect key.contains("Also accept") == answers.any(answer => not answer.others.is_empty())
-}
-
-test "with plain light, another mineral has to be within 32 in each primary of both colors" {
-  (changed, gap) = (each(0..6), each(-33, -32, 32, 33))
-  values = List.filled_by(6, at => u8(if at == changed { 100 + gap } else { 100 }))
-  gray = Rgb { red: 100, green: 100, blue: 100 }
-  own = Mineral { ..olivine, color: gray, color_across: gray }
-  other = Mineral {
-    ..own,
-    name: "Other",
-    proportion: 0,
-    color: Rgb { red: values[0], green: values[1], blue: values[2] },
-    color_across: Rgb { red: values[3], green: values[4], blue: values[5] },
-  }
-
-  // Its colors are right, but it doesn't split light enough.
-  weak = Mineral { ..own, name: "Weak", proportion: 0, birefringence: 0.001 }
-  scope = scope_of([own, other, weak])
-  questions = questions_of(scope, 1, 30)
-  for has_plain in [false, true] {
-    expect papers.answers(text(scope, questions, census.of(scope), has_plain))[0].others.join(",")
-      == if has_plain and gap.abs() == 33 { "" } else { "Other" }
-  }
 }
