@@ -8,11 +8,14 @@ import ./key_map
 import ./marking
 import ./microscope { Microscope, View }
 import ./quiz { Question }
-import ./reel { Shot }
+import ./reel { PauseFrames, Shot }
 import ./sheet
 import ./stage { Step }
 
 pub data FolderInUse {}
+
+// The frames in each of a lesson's folders. A lesson may have no plain loop.
+pub data FrameCounts { crossed: Int, plain: Int?, quiz: Int }
 
 // Makes the folder if it's missing. It has to be empty, so that no frame of an earlier lesson ends
 // up in this one.
@@ -24,6 +27,27 @@ pub fn reserve_folder(folder: Path) {
   file_details.make_folder("{folder}/loop", 0o777) catch io.Error { reason: :exists, .. } {
     fail FolderInUse {}
   }
+}
+
+// Saves the whole lesson in a folder that has been reserved.
+pub fn save(
+  folder: Path,
+  scope: Microscope,
+  questions: [Question],
+  step: Step,
+  pause_frames: PauseFrames,
+  has_plain: Bool,
+) -> FrameCounts {
+  shots = reel.shots(questions, step, pause_frames, has_plain)
+  counts = FrameCounts {
+    crossed: save_loop(folder, scope, step, :crossed),
+    plain: if has_plain { save_loop(folder, scope, step, :plain) } else { none },
+    quiz: save_quiz(folder, scope, questions, shots),
+  }
+
+  io.sync_tree(folder)
+  save_papers(folder, scope, questions, has_plain)
+  counts
 }
 
 // Saves one whole turn, and returns the number of frames.

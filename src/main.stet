@@ -7,12 +7,12 @@ import io
 import random
 import system
 import ./ask
-import ./lesson
+import ./lesson { FrameCounts }
 import ./light { Thickness }
 import ./look_alikes
-import ./microscope
+import ./microscope { Microscope }
 import ./minerals { Mineral }
-import ./quiz { QuestionCount }
+import ./quiz { Question, QuestionCount }
 import ./reel { PauseFrames }
 import ./stage { PictureSide, Step }
 
@@ -79,42 +79,37 @@ fn make_lesson(options: Options, rock: [Mineral], asked_for: Size?) {
     ask.include_mineral(edit questions, scope, options.step, mineral)
   }
 
-  shots = reel.shots(questions, options.step, options.pause, options.plain)
+  counts = lesson.save(folder, scope, questions, options.step, options.pause, options.plain)
+  print_summary(scope, questions, counts, options.plain)
 
-  loop_frames = lesson.save_loop(folder, scope, options.step, :crossed)
-  plain_frames = if options.plain {
-    lesson.save_loop(folder, scope, options.step, :plain)
-  } else {
-    0
-  }
-
-  quiz_frames = lesson.save_quiz(folder, scope, questions, shots)
-  io.sync_tree(folder)
-  lesson.save_papers(folder, scope, questions, options.plain)
-
-  Console.print("Grew {scope.slice.grains.size.with_noun("grain", "grains")}.")
-  Console.print("The loop has {loop_frames} frames.")
-  if options.plain { Console.print("The plain loop has {plain_frames} frames.") }
-  Console.print(
-    "The quiz has {questions.size.with_noun("question", "questions")} in {quiz_frames} frames."
-  )
-
-  ambiguous = look_alikes.question_count(scope.slice, questions, options.plain)
-  if ambiguous > 0 {
-    Console.print("More than one mineral fits {ambiguous} of the quiz's grains.")
-  }
-
-  if questions.size < options.questions {
-    io.print_error(
-      "rockslice: too few grains are clear enough for {options.questions.with_noun("question", "questions")}. Try another --seed or grain_mm."
-    )
-  }
-
+  if questions.size < options.questions { warn_too_few(options.questions) }
   if asked_for is some(mineral) and not ask.asks_about(scope, questions, mineral) {
     warn_left_out(rock[mineral].name)
   }
 }
 
+fn print_summary(scope: Microscope, questions: [Question], counts: FrameCounts, has_plain: Bool) {
+  Console.print("Grew {scope.slice.grains.size.with_noun("grain", "grains")}.")
+  Console.print("The loop has {counts.crossed} frames.")
+  if counts.plain is some(count) { Console.print("The plain loop has {count} frames.") }
+  Console.print(
+    "The quiz has {questions.size.with_noun("question", "questions")} in {counts.quiz} frames."
+  )
+
+  ambiguous = look_alikes.question_count(scope.slice, questions, has_plain)
+  if ambiguous > 0 {
+    Console.print("More than one mineral fits {ambiguous} of the quiz's grains.")
+  }
+}
+
+fn warn_too_few(wanted: QuestionCount) {
+  io.print_error(
+    "rockslice: too few grains are clear enough for {wanted.with_noun("question", "questions")}. Try another --seed or grain_mm."
+  )
+}
+
+// This is a function of its own so that make_lesson's claim can name it, and tell this warning from
+// any other.
 fn warn_left_out(name: Str) {
   io.print_error(
     "rockslice: the quiz doesn't ask about {name}, which has no grain that's clear enough."
