@@ -7,35 +7,12 @@ import io
 import random
 import system
 import ./ask
+import ./command_line { Options, Refusal }
 import ./lesson { FrameCounts }
-import ./light { Thickness }
 import ./look_alikes
 import ./microscope { Microscope }
 import ./minerals { Mineral }
 import ./quiz { Question, QuestionCount }
-import ./reel { PauseFrames }
-import ./stage { PictureSide, Step }
-
-// Shows a rock slice turning between crossed polarizing filters. MINERALS is a CSV file with the
-// columns name, proportion, order and birefringence, and optionally twins, shape, grain_mm, color
-// and color_across. With the usual options, a lesson takes about 350 MB of disk room, or 830 MB
-// with --plain.
-data Options {
-  table_file: cli.File,
-  out: cli.File,                 // a new or empty folder for the lesson
-  seed: Int = 1,                 // another number grows another rock
-  thickness: Thickness = 30,     // the slice's thickness in micrometers
-  size: PictureSide = 600,       // each picture's width and height in pixels
-  step: Step = 5,                // the degrees that the stage turns in each frame
-  questions: QuestionCount = 5,  // how many grains the quiz asks about
-  pause: PauseFrames = 24,       // how many frames each pause lasts
-  plain: Bool,                   // also show plain light, with the upper filter out
-  ask: List<Text>,               // have the quiz ask about this mineral, or warn if it can't
-}
-
-Options is cli.Cli {
-  table_file as "MINERALS", out as "-o --out FOLDER", ask as "--ask NAME"
-}
 
 // No file is ever overwritten or removed. Each of these calls only reads, syncs or makes something
 // new, apart from `add`, which writes to a file that one of them has opened.
@@ -116,38 +93,29 @@ fn warn_left_out(name: Str) {
   )
 }
 
+fn read_table(file: cli.File) -> List<Mineral> {
+  text = io.read_text(file.path()) catch e { fail Refusal { message: "{e}" } }
+  minerals.parse(text) catch e { fail Refusal { message: "{file.text()}: {e.message}" } }
+}
+
+fn run_tool() {
+  options = command_line.read()
+  rock = read_table(options.table_file)
+  make_lesson(options, rock, options.asked_mineral(rock)) catch lesson.FolderInUse(_) {
+    fail Refusal { message: "{options.out.text()} isn't empty, so choose a new folder" }
+  }
+}
+
 // Prints the message on standard error, with any control characters escaped, and returns the code.
 fn report(exit_code: u8, message: Str) -> u8 {
   io.report(exit_code, "rockslice: {system.unquoted_line(message)}")
 }
 
 fn main() -> u8 {
-  options = cli.read<Options>("rockslice", prints_help: false) catch e {
-    if e.reason is not :help { return cli.report(e) }
-
-    // `ask` is a List only so that a second one can be refused, so the help mustn't offer that.
-    for line in e.help { Console.print("{line}".replace(" (can be repeated)", "")) }
-    return 0
-  }
-
-  if options.ask.size > 1 { return report(2, "--ask can be given only once") }
-
-  text = io.read_text(options.table_file.path()) catch e { return report(2, "{e}") }
-  rock = minerals.parse(text) catch e {
-    return report(2, "{options.table_file.text()}: {e.message}")
-  }
-
-  var asked_for: Size? = none
-  if options.ask.first() is some(name) {
-    asked_for = minerals.find(rock, name)
-    if asked_for is none {
-      return report(2, "--ask: \"{name}\" isn't in {options.table_file.text()}")
-    }
-  }
-
-  make_lesson(options, rock, asked_for) catch e {
+  run_tool() catch e {
     return match e {
-      lesson.FolderInUse(_) => report(2, "{options.out.text()} isn't empty, so choose a new folder")
+      cli.Error(stop) => command_line.report(stop)
+      Refusal(refusal) => report(2, refusal.message)
       io.Error(reason) => report(3, "the lesson is incomplete: {reason}")
     }
   }

@@ -9,6 +9,7 @@ import ./papers
 import ./picture { Rgb }
 import ./samples
 import ./viewer
+import ./light
 
 const graded_rock = """
   {columns},twins,grain_mm
