@@ -27,13 +27,13 @@ test "the key names the mineral of the grain that each pause leaves undimmed" {
   questions = questions_of(scope, 6)
   lines = text(scope, questions, census.of(scope), has_plain: false).lines()
   for shot in reel.shots(questions, 5, 1, has_plain: false).filter(shot => shot.is_pause) {
-    (marked, plain) = (marking.draw(scope, questions, shot), scope.frame(shot.angle))
+    (marked, unmarked) = (marking.draw(scope, questions, shot), scope.frame(shot.angle))
     words = lines[3 + shot.question].words().list()
     expect words[0] == "{shot.question + 1}" and words[2] == "{shot.angle}°"
 
     var names = Set<Text>()
     for pixel, color in marked.pixels {
-      if color == plain.pixels[pixel] and color.green > 2 {
+      if color == unmarked.pixels[pixel] and color.green > 2 {
         names.add(scope.slice.minerals[scope.mineral_at(shot.angle, pixel) else continue].name)
       }
     }
@@ -55,7 +55,7 @@ test "a grain is black at the angle that the key gives" {
 
 fn glow(color: Rgb) -> Int { Int(color.red) + color.green + color.blue }
 
-// Counts the grain's pixels that are plainly darker than they'll be after an eighth of a turn.
+// Counts the grain's pixels that are much darker than they'll be after an eighth of a turn.
 fn dark_area(scope: Microscope, grain: u32, angle: Angle) -> Int {
   (now, later) = (scope.frame(angle), scope.frame(angle + 45))
   var area = 0

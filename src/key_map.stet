@@ -44,7 +44,8 @@ pub fn svg(scope: Microscope, questions: [Question], census: Census) -> Text {
   page.xml()
 }
 
-// The golden angle keeps the hues apart, however many minerals there are.
+// Steps of the golden angle keep the first eight minerals' colors apart. From the ninth on, each
+// nearly repeats the color that came eight before it.
 fn mineral_color(index: Int) -> Text {
   hue = crystal.unit_vector(50 + 137 * index).scale(0.115)
   "{colors.oklab(if index % 2 == 0 { 0.72 } else { 0.84 }, hue.x, hue.y)}"

@@ -6,16 +6,16 @@ test "the outline goes all the way around the grain, and a pause dims only the r
   questions = questions_of(scope, 6, 30)
   for shot in reel.shots(questions, 30, 1, has_plain: false) {
     marked = draw(scope, questions, shot)
-    plain = scope.frame(shot.angle, "Grain {shot.question + 1}")
+    unmarked = scope.frame(shot.angle, "Grain {shot.question + 1}")
     grain = questions[shot.question].grain
     is_in_grain = List.filled_by(200 * 200, pixel => scope.grain_at(shot.angle, pixel) == grain)
     var dimmed = 0
     for pixel in 200..199 * 200 {
       if is_in_grain[pixel] {
-        expect marked.pixels[pixel] == plain.pixels[pixel]
+        expect marked.pixels[pixel] == unmarked.pixels[pixel]
       } else if [-1, 1, -200, 200].any(offset => is_in_grain[pixel + offset]) {
         expect marked.pixels[pixel] == dial.highlight
-      } else if marked.pixels[pixel].green < plain.pixels[pixel].green {
+      } else if marked.pixels[pixel].green < unmarked.pixels[pixel].green {
         dimmed += 1
       }
     }

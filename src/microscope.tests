@@ -60,7 +60,7 @@ test "there's rock under the whole field of view at every angle" {
   }
 }
 
-test "each pixel passes the light that the plain formula gives" {
+test "each pixel passes the light that the textbook formula gives" {
   scope = scope_of([garnet, olivine, albite])
   angle = each(0, 20, 137, 355)
   tints = scope.slice.grains.map(

@@ -113,8 +113,19 @@ test "grains are cut at every tilt, as if their optic axes pointed anywhere" {
 }
 
 test "in a rock of several minerals, each grain has its own mineral's twins" {
-  plain = Mineral { name: "plain", proportion: 1, order: 1, birefringence: 0.02, grain_mm: 1 }
-  listed = [plain, Mineral { ..plain, twins: :simple }, Mineral { ..plain, twins: :striped }]
+  untwinned = Mineral {
+    name: "untwinned",
+    proportion: 1,
+    order: 1,
+    birefringence: 0.02,
+    grain_mm: 1,
+  }
+
+  listed = [
+    untwinned,
+    Mineral { ..untwinned, twins: :simple },
+    Mineral { ..untwinned, twins: :striped },
+  ]
   var rng = random.new(each(0..3))
   rock = growth.grow(edit rng, listed, 240, 60.0)
   slice = cut(edit rng, listed, rock, 30)

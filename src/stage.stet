@@ -109,7 +109,7 @@ test "the stage turns clockwise" {
   expect cell_under(201, 270, 100, 50) == start
 }
 
-test "a pixel shows the cell that plain trigonometry puts there" (
+test "a pixel shows the cell that ordinary trigonometry puts there" (
   side: PictureSide,
   angle: Angle,
   across: u16,

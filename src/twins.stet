@@ -6,17 +6,17 @@ import ./microscope { Microscope }
 import ./stage { Angle }
 
 // A grain that was hemmed in can be nearly all host or all twin, and then it looks like a mineral
-// that has no twins. So each set of layers has to plainly cover about a third of the clear circle's
-// area. So does what's left of a striped grain without its two largest bands, or it would look like
-// two halves.
+// that has no twins. So the sharp pixels of each set of layers have to cover about a third of the
+// clear circle's area. So do those of a striped grain that are outside its two largest bands, or it
+// would look like two halves.
 pub fn are_hidden(scope: Microscope, index: u32, angle: Angle) -> Bool {
   grain = scope.slice.grains[index]
   twins = scope.slice.minerals[grain.mineral].twins
   if twins is :untwinned or grain.retardation == 0 { return false }
 
   bands = bands_of(scope, index, angle)
-  areas = bands.map(band => band.plain_area).sorted()
-  twin = bands.filter(band => band.is_twin).sum(band => band.plain_area)
+  areas = bands.map(band => band.sharp_area).sorted()
+  twin = bands.filter(band => band.is_twin).sum(band => band.sharp_area)
   host = areas.sum() - twin
   beyond_two_bands = areas.sum() - areas.last_items(2).sum()
 
@@ -29,13 +29,19 @@ pub fn are_hidden(scope: Microscope, index: u32, angle: Angle) -> Bool {
 data Band {
   is_twin: Bool,
 
-  // Its pixels that aren't blurred or on a dark boundary. A thin band may have none, but it's still
-  // seen as a line between the two beside it.
-  plain_area: Int,
+  // Its sharp pixels, which aren't blurred or on a dark boundary. A thin band may have none, but
+  // it's still seen as a line between the two beside it.
+  sharp_area: Int,
 }
 
 // One pixel of a grain. `across` is its position at right angles to the grain's length, in cells.
-data Spot { across: F64, is_twin: Bool, is_plain: Bool }
+data Spot { across: F64, is_twin: Bool, is_sharp: Bool }
+
+// From this `twin_part` up, the twin makes up more than half of a pixel.
+const mostly_twin = 128
+
+// A pixel with less `clarity` than this is on a dark boundary.
+const least_clarity = 128
 
 // Returns the bands that are in view, from one side of the grain to the other.
 fn bands_of(scope: Microscope, grain: u32, angle: Angle) -> List<Band> {
@@ -47,8 +53,8 @@ fn bands_of(scope: Microscope, grain: u32, angle: Angle) -> List<Band> {
       if scope.slice.cells[index] is some(cell) and cell.grain == grain {
         spots.push(Spot {
           across: growth.cell_center(scope.slice.side, index).dot(sideways),
-          is_twin: cell.twin_part >= 128,
-          is_plain: cell.clarity >= 128 and cell.twin_part is 0 | 255,
+          is_twin: cell.twin_part >= mostly_twin,
+          is_sharp: cell.clarity >= least_clarity and cell.twin_part is 0 | 255,
         })
       }
     }
@@ -57,5 +63,5 @@ fn bands_of(scope: Microscope, grain: u32, angle: Angle) -> List<Band> {
   spots.sort_by(spot => spot.across)
   spots
     .chunks_by(spot => spot.is_twin)
-    .map(run => Band { is_twin: run[0].is_twin, plain_area: run.count(spot => spot.is_plain) })
+    .map(run => Band { is_twin: run[0].is_twin, sharp_area: run.count(spot => spot.is_sharp) })
 }

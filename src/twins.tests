@@ -11,7 +11,7 @@ pub fn shows_its_twins(scope: Microscope, index: u32, pause: Angle) -> Bool {
   if twins is :untwinned or grain.retardation == 0 { return true }
 
   length = F64(grain.direction).to_radians()
-  var seen = [List<F64>(), List<F64>()], plain = [List<F64>(), List<F64>()]
+  var seen = [List<F64>(), List<F64>()], sharp = [List<F64>(), List<F64>()]
   for pixel in 0..scope.side * scope.side {
     at = stage.cell_under(scope.side, pause, pixel % scope.side, pixel / scope.side) else continue
     cell = scope.slice.cells[at] else panic("there's no gap in view")
@@ -19,20 +19,20 @@ pub fn shows_its_twins(scope: Microscope, index: u32, pause: Angle) -> Bool {
     across = F64(at / scope.slice.side) * length.cos() - F64(at % scope.slice.side) * length.sin()
     set = Int(cell.twin_part) / 128
     seen[set].push(across)
-    if cell.clarity >= 128 and cell.twin_part is 0 | 255 { plain[set].push(across) }
+    if cell.clarity >= 128 and cell.twin_part is 0 | 255 { sharp[set].push(across) }
   }
 
   var areas = Map<(Int, Int), Int>()
   for set in 0..2 {
     others = seen[1 - set].sorted_by(across => across)
-    for across in plain[set] {
+    for across in sharp[set] {
       areas.increment((set, others.partition_point(other => other < across)))
     }
   }
 
   enough = max(scope.side.ceil_div(60), 6).pow(2)
-  plain[0].size >= enough
-    and plain[1].size >= enough
+  sharp[0].size >= enough
+    and sharp[1].size >= enough
     and (twins is :simple or areas.values().sorted().reversed()[2..].sum() >= enough)
 }
 
