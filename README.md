@@ -56,7 +56,7 @@ first four columns. You can start from rocks/granite.csv or rocks/gabbro.csv, or
 
 | Column | Meaning |
 |-|-|
-| name | Any name, real or made up. |
+| name | Any name, real or made up. A mineral that's listed twice is refused. |
 | proportion | Its part of the area. They needn't add up to 100. With 0, it's only a wrong choice on the sheet. |
 | order | Lower numbers crystallize first and get their own shapes. Equal numbers grow together. |
 | birefringence | How strongly it splits light, from 0 to 1. Garnet is 0, quartz 0.009 and calcite 0.172. |
